@@ -1,0 +1,27 @@
+// Why a call was refused. A call that's refused changes nothing.
+pub type Problem =
+  | negative_amount(Int)
+  | costs_too_large
+  | repeated_list(Text)
+  | repeated_entry(Text, Text)
+  | wrong_number_of_counts(Int)
+  | count_out_of_range(Text, Int)
+  | over_budget(Int, Int)
+  | too_few_random_numbers(Int)
+  | bad_random_number(Int)
+
+pub Problem is Shown {
+  fn text(self) -> Text {
+    match self {
+      :negative_amount(amount) => "an amount of money can't be negative, and {amount} is"
+      :costs_too_large => "the cost of contacting every entry doesn't fit in an Int"
+      :repeated_list(list) => "two lists are named {list}"
+      :repeated_entry(list, entry) => "{list} has two entries named {entry}"
+      :wrong_number_of_counts(lists) => "a plan needs one count for each list, {lists} in all"
+      :count_out_of_range(list, left) => "the count for {list} must be from 0 to {left}"
+      :over_budget(wanted, left) => "that takes {wanted}, and the budget has {left} left"
+      :too_few_random_numbers(needed) => "each draw needs a random number, {needed} in all"
+      :bad_random_number(at) => "the random number at index {at} must be at least 0 and below 1"
+    }
+  }
+}

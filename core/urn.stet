@@ -1,0 +1,27 @@
+// Simple random sampling without replacement, as a shuffle that goes one step further at each draw.
+
+// The first `drawn` entries are the sample, in the order that they were drawn.
+pub type Urn { pub readonly entries: List<Text>, pub readonly drawn: Size }
+  claim @drawn <= @entries.size
+
+pub fn Urn.new(take entries: List<Text>) -> Urn { Urn { entries, drawn: 0 } }
+
+pub fn Urn.left(self) -> Size { @entries.size - @drawn }
+
+pub fn is_random_number(number: F64) -> Bool { 0.0 <= number < 1.0 }
+
+// Draws the entry that's this fraction of the way through those that are left.
+pub fn Urn.draw(edit self, random_number: F64) -> Text {
+  require @left() > 0
+
+  // One entry joins the sample. None leaves it, and none is lost or copied.
+  claim @drawn == old @drawn + 1
+  claim @entries[..@drawn] == (old @entries)[..old @drawn] + [result]
+  claim is_permutation(@entries, old @entries)
+
+  offset = (random_number * F64(@left())).to_int(0, @left() - 1)
+    else panic("a random number is at least 0 and below 1")
+  @entries.swap(@drawn, @drawn + offset)
+  @drawn += 1
+  @entries[@drawn - 1]
+}
