@@ -3,6 +3,7 @@
 
 pub module
 
+import ./core/allocation { Stratum, allocate, least_amount }
 import ./core/ledger { Ledger, Money }
 import ./core/problem
 import ./core/urn { Urn, is_random_number }
@@ -41,6 +42,23 @@ pub fn Survey.new(lists: [SourceList], budget: Int) -> Survey fails Problem {
 pub fn Survey.spent(self) -> Int { @ledger.spent }
 
 pub fn Survey.remaining(self) -> Int { @budget - @spent() }
+
+// Divides an amount among the lists by their sizes and costs, and returns how many more entries to
+// draw from each, in the order that the lists were given.
+pub fn Survey.plan(self, amount: Int) -> List<Int> fails Problem {
+  @check_affordable(money(amount))
+  strata = @sources.map(source => Stratum {
+    size: source.urn.entries.size,
+    taken: source.urn.drawn,
+    left: source.urn.left(),
+    cost: source.cost,
+    variance: 1.0,
+  })
+
+  needed = least_amount(strata)
+  if amount < needed { fail :amount_too_small(needed) }
+  allocate(strata, amount)
+}
 
 // Draws `counts[i]` more entries from list i, and charges for them. Each draw uses the next of the
 // random numbers, which should be independent and uniform, at least 0 and below 1.

@@ -9,6 +9,7 @@ pub type Problem =
   | over_budget(Int, Int)
   | too_few_random_numbers(Int)
   | bad_random_number(Int)
+  | amount_too_small(Int)
 
 pub Problem is Shown {
   fn text(self) -> Text {
@@ -22,6 +23,7 @@ pub Problem is Shown {
       :over_budget(wanted, left) => "that takes {wanted}, and the budget has {left} left"
       :too_few_random_numbers(needed) => "each draw needs a random number, {needed} in all"
       :bad_random_number(at) => "the random number at index {at} must be at least 0 and below 1"
+      :amount_too_small(needed) => "one draw from every list takes {needed}"
     }
   }
 }
