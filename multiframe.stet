@@ -6,6 +6,7 @@ pub module
 import ./core/allocation { Stratum, allocate, least_amount }
 import ./core/ledger { Ledger, Money }
 import ./core/problem
+import ./core/profiles { Profile, Profiles }
 import ./core/urn { Urn, is_random_number }
 
 pub type Problem = problem.Problem
@@ -17,11 +18,40 @@ pub data SourceList { name: Text, entries: List<Text>, cost: Int }
 // An entry to contact. Ids count up from 0.
 pub data Draw { id: Int, list: Text, entry: Text }
 
-pub type Survey { budget: Money, sources: List<Source>, ledger: Ledger }
+// What a member says when it's contacted.
+pub data Report {
+  // Who it is, whichever list led to it. A registration number is better than a name.
+  member: Text,
+
+  // Every list that has it, in any order. Name a list twice if it has two entries for the member.
+  lists: List<Text>,
+
+  // One number for each of the survey's measures, in their order.
+  values: List<F64> = [],
+}
+
+pub type Outcome =
+  | answered(Report)
+  // The entry is a member that has answered already, and it wasn't asked again.
+  | same_as(Text)
+  // The entry isn't part of the population, like a club that has closed. It counts as nobody.
+  | ineligible
+  // Nothing was learned. The entries that did answer stand in for this one.
+  | no_answer
+
+pub type Survey {
+  budget: Money,
+  measures: List<Text>,
+  sources: List<Source>,
+  ledger: Ledger,
+  profiles: Profiles,
+}
 
 type Source { name: Text, cost: Money, urn: Urn }
 
-pub fn Survey.new(lists: [SourceList], budget: Int) -> Survey fails Problem {
+// `measures` names the numbers that each member is asked for. Members are counted in any case.
+pub fn Survey.new(lists: [SourceList], budget: Int, measures: [Text] = []) -> Survey fails Problem {
+  if first_repeat(measures) is some(name) { fail :repeated_measure(name) }
   if first_repeat(lists.map(list => list.name)) is some(name) { fail :repeated_list(name) }
 
   var sources = List<Source>(), census_cost = 0
@@ -35,7 +65,7 @@ pub fn Survey.new(lists: [SourceList], budget: Int) -> Survey fails Problem {
     sources.push(Source { name: list.name, cost, urn: Urn.new(list.entries) })
   }
 
-  Survey { budget: money(budget), sources, ledger: Ledger.new() }
+  Survey { budget: money(budget), measures, sources, ledger: Ledger.new(), profiles: Map() }
 }
 
 // What has been charged so far. A draw is charged as soon as it's made.
@@ -80,6 +110,52 @@ pub fn Survey.draw(edit self, counts: [Int], random_numbers: [F64]) -> List<Draw
   }
 
   draws
+}
+
+// The draws whose outcome hasn't been recorded.
+pub fn Survey.waiting(self) -> List<Draw> {
+  var draws = List<Draw>()
+  for id, row in @ledger.rows {
+    if row.status is :waiting { draws.push(@draw_with_id(id)) }
+  }
+
+  draws
+}
+
+// Records what came of a draw. If it reached a member that's known already, it's refunded.
+pub fn Survey.record(edit self, id: Int, outcome: Outcome) fails Problem {
+  if not (0 <= id < @ledger.rows.size) { fail :unknown_draw(id) }
+  if @ledger.rows[id].status is not :waiting { fail :already_recorded(id) }
+
+  match outcome {
+    :answered(report) => {
+      profile = @profile_from(report)
+      @profiles.get_or_insert(report.member, []).push_unique(profile)
+      @ledger.identify(id, report.member)
+    }
+    :same_as(member) => {
+      if not @profiles.has(member) { fail :unknown_member(member) }
+      @ledger.identify(id, member)
+    }
+    :ineligible => @ledger.mark_ineligible(id)
+    :no_answer => @ledger.mark_no_answer(id)
+  }
+}
+
+fn Survey.profile_from(self, report: Report) -> Profile fails Problem {
+  // Otherwise all the members whose identity was left out would be taken for one.
+  if report.member.is_blank() { fail :blank_member }
+  if report.values.size != @measures.size { fail :wrong_number_of_values(@measures.size) }
+  if report.values.find_where(value => not value.is_finite()) is some(at) {
+    fail :not_finite(@measures[at])
+  }
+
+  var lists = List<Size>()
+  for name in report.lists {
+    lists.push(@sources.find_where(source => source.name == name) else fail :unknown_list(name))
+  }
+
+  Profile { lists: lists.sorted(), values: report.values }
 }
 
 fn Survey.cost_of(self, counts: [Int]) -> Int fails Problem {

@@ -1,20 +1,70 @@
-// Every draw that has been made, and what it has cost.
+// Every draw that has been made, whom it reached, and what it has cost.
+
+// Of the draws that reach one member, the first to be recorded is the contact, and the others are
+// repeats.
+pub type Status = waiting | no_answer | ineligible | contact(Text) | repeat(Text)
 
 // A draw's id is the position of its row. `list` is a position among the survey's lists.
-pub data Row { list: Size, entry: Text, cost: Money }
+pub data Row { list: Size, entry: Text, cost: Money, status: Status }
 
 pub type Money = Int where it >= 0
 
-pub type Ledger { pub readonly rows: List<Row>, pub readonly spent: Int }
-  claim @spent == @rows.sum(row => row.cost)
+pub type Ledger { pub readonly rows: List<Row>, pub readonly spent: Int, contacted: Set<Text> }
+  // Every draw is paid for but the repeats.
+  claim @spent == @rows.sum(row => if row.status is :repeat(_) { 0 } else { row.cost })
 
-pub fn Ledger.new() -> Ledger { Ledger { rows: [], spent: 0 } }
+  // So a member is charged for exactly one contact, however many draws reached it.
+  claim every member: Text {
+    @rows.count(row => row.is_contact_with(member)) == if @contacted.has(member) { 1 } else { 0 }
+  }
+
+  claim every row in @rows {
+    if row.member() is some(member) { @contacted.has(member) }
+  }
+
+pub fn Row.member(self) -> Str? {
+  match @status {
+    :contact(member) | :repeat(member) => member
+    :waiting | :no_answer | :ineligible => none
+  }
+}
+
+spec fn Row.is_contact_with(self, member: Text) -> Bool {
+  @status is :contact(reached) and reached == member
+}
+
+pub fn Ledger.new() -> Ledger { Ledger { rows: [], spent: 0, contacted: Set() } }
 
 // Charges for a new draw, and returns its id.
 pub fn Ledger.add(edit self, list: Size, take entry: Text, cost: Money) -> Size {
   claim @spent == old @spent + cost
 
-  @rows.push(Row { list, entry, cost })
+  @rows.push(Row { list, entry, cost, status: :waiting })
   @spent += cost
   @rows.size - 1
+}
+
+// Notes whom a draw reached, and refunds it if that member has been paid for already.
+pub fn Ledger.identify(edit self, id: Size, member: Str) {
+  require id < @rows.size, @rows[id].status is :waiting
+
+  if @contacted.has(member) {
+    @rows[id].status = :repeat(member)
+    @spent -= @rows[id].cost
+  } else {
+    @rows[id].status = :contact(member)
+    @contacted.add(member)
+  }
+}
+
+pub fn Ledger.mark_no_answer(edit self, id: Size) {
+  require id < @rows.size, @rows[id].status is :waiting
+
+  @rows[id].status = :no_answer
+}
+
+pub fn Ledger.mark_ineligible(edit self, id: Size) {
+  require id < @rows.size, @rows[id].status is :waiting
+
+  @rows[id].status = :ineligible
 }

@@ -10,6 +10,14 @@ pub type Problem =
   | too_few_random_numbers(Int)
   | bad_random_number(Int)
   | amount_too_small(Int)
+  | repeated_measure(Text)
+  | unknown_draw(Int)
+  | already_recorded(Int)
+  | unknown_member(Text)
+  | blank_member
+  | unknown_list(Text)
+  | wrong_number_of_values(Int)
+  | not_finite(Text)
 
 pub Problem is Shown {
   fn text(self) -> Text {
@@ -24,6 +32,14 @@ pub Problem is Shown {
       :too_few_random_numbers(needed) => "each draw needs a random number, {needed} in all"
       :bad_random_number(at) => "the random number at index {at} must be at least 0 and below 1"
       :amount_too_small(needed) => "one draw from every list takes {needed}"
+      :repeated_measure(measure) => "two measures are named {measure}"
+      :unknown_draw(id) => "no draw has the id {id}"
+      :already_recorded(id) => "draw {id} has been recorded already"
+      :unknown_member(member) => "no contact has reached {member}"
+      :blank_member => "a report must say which member it's from"
+      :unknown_list(list) => "no list is named {list}"
+      :wrong_number_of_values(needed) => "each measure needs one value, {needed} in all"
+      :not_finite(measure) => "the value for {measure} isn't finite"
     }
   }
 }
