@@ -4,11 +4,13 @@
 pub module
 
 import ./core/allocation { Stratum, allocate, least_amount }
+import ./core/conflicts { differing_reports, list_conflicts }
 import ./core/ledger { Ledger, Money }
 import ./core/problem
 import ./core/profiles { Profile, Profiles }
 import ./core/urn { Urn, is_random_number }
 
+pub type Conflict = conflicts.Conflict
 pub type Problem = problem.Problem
 
 // A list to draw from. An entry is whatever you need to make contact, and is never compared with
@@ -141,6 +143,35 @@ pub fn Survey.record(edit self, id: Int, outcome: Outcome) fails Problem {
     :no_answer => @ledger.mark_no_answer(id)
   }
 }
+
+// The contradictions that have to be settled before there can be totals.
+pub fn Survey.conflicts(self) -> List<Conflict> {
+  var found = differing_reports(@profiles)
+  for list, source in @sources {
+    found += list_conflicts(list, source.name, source.urn.entries.size, @ledger.rows, @profiles)
+  }
+
+  found
+}
+
+// A member's standing reports, oldest first. There's more than one only if they disagree.
+pub fn Survey.reports(self, member: Str) -> List<Report> {
+  versions = @profiles.get(member) else return []
+  versions.map(profile => Report {
+    member,
+    lists: @names_of(profile.lists),
+    values: profile.values,
+  })
+}
+
+// Replaces a member's reports with the one that you've decided is right. If that still contradicts
+// the draws, the member is still flagged.
+pub fn Survey.settle(edit self, report: Report) fails Problem {
+  if not @profiles.has(report.member) { fail :unknown_member(report.member) }
+  @profiles[report.member] = [@profile_from(report)]
+}
+
+fn Survey.names_of(self, lists: [Size]) -> List<Text> { lists.map(list => @sources[list].name) }
 
 fn Survey.profile_from(self, report: Report) -> Profile fails Problem {
   // Otherwise all the members whose identity was left out would be taken for one.

@@ -29,6 +29,9 @@ pub fn Row.member(self) -> Str? {
   }
 }
 
+// Whether it's known whose entry this is, even if that's nobody's.
+pub fn Row.is_answered(self) -> Bool { @status is :contact(_) | :repeat(_) | :ineligible }
+
 spec fn Row.is_contact_with(self, member: Text) -> Bool {
   @status is :contact(reached) and reached == member
 }

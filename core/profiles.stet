@@ -3,5 +3,7 @@
 // `lists` is sorted, and has a list's position once for each entry that the member has in it.
 pub data Profile { lists: List<Size>, values: List<F64> }
 
+pub fn Profile.entries_in(self, list: Size) -> Size { @lists.count(each => each == list) }
+
 // Each member's different accounts of itself. Reports that agree are kept as one.
 pub type Profiles = Map<Text, List<Profile>>

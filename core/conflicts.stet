@@ -1,0 +1,68 @@
+// Finds the reports that can't all be true. Conflicts are worked out from the reports and the draws
+// each time, so the only way to clear one is to remove its cause.
+
+import ./ledger { Row }
+import ./profiles { Profiles }
+
+pub type Conflict =
+  // The member's reports disagree about its lists or its values.
+  | reports_differ(Text)
+  // The member was drawn from the list more often than its report names that list.
+  | entry_denied(Text, Text)
+  // These members claim more entries in the list than it has left unidentified.
+  | too_many_claims(Text, List<Text>)
+
+pub Conflict is Shown {
+  fn text(self) -> Text {
+    match self {
+      :reports_differ(member) => "the reports from {member} disagree"
+      :entry_denied(member, list) => "{member} leaves out an entry in {list} that led to it"
+      :too_many_claims(list, members) => "{list} has too few entries left for {members.join(", ")}"
+    }
+  }
+}
+
+pub fn differing_reports(profiles: Profiles) -> List<Conflict> {
+  var conflicts = List<Conflict>()
+  for member, versions in profiles {
+    if versions.size > 1 { conflicts.push(:reports_differ(member)) }
+  }
+
+  conflicts
+}
+
+// Compares the reports with what was drawn from one list. A member whose reports differ is left
+// until it has been settled.
+pub fn list_conflicts(
+  list: Size,
+  name: Str,
+  size: Size,
+  rows: [Row],
+  profiles: Profiles,
+) -> List<Conflict> {
+  times_drawn = count_draws(list, rows)
+  var conflicts = List<Conflict>(), claimants = List<Text>(), unmatched_claims = 0
+  for member, versions in profiles {
+    [profile] = versions else continue
+    claimed = profile.entries_in(list)
+    drawn = times_drawn.get(member) else 0
+    if claimed < drawn { conflicts.push(:entry_denied(member, name)) }
+    if claimed > drawn {
+      claimants.push(member)
+      unmatched_claims += claimed - drawn
+    }
+  }
+
+  identified = rows.count(row => row.list == list and row.is_answered())
+  if unmatched_claims > size - identified { conflicts.push(:too_many_claims(name, claimants)) }
+  conflicts
+}
+
+fn count_draws(list: Size, rows: [Row]) -> Map<Text, Int> {
+  var counts = Map<Text, Int>()
+  for row in rows {
+    if row.list == list and row.member() is some(member) { counts.increment(member) }
+  }
+
+  counts
+}
