@@ -73,6 +73,7 @@ pub fn Survey.new(lists: [SourceList], budget: Int, measures: [Text] = []) -> Su
 // What has been charged so far. A draw is charged as soon as it's made.
 pub fn Survey.spent(self) -> Int { @ledger.spent }
 
+// This is negative only if `reopen` has taken back a refund that was spent.
 pub fn Survey.remaining(self) -> Int { @budget - @spent() }
 
 // Divides an amount among the lists by their sizes and costs, and returns how many more entries to
@@ -169,6 +170,19 @@ pub fn Survey.reports(self, member: Str) -> List<Report> {
 pub fn Survey.settle(edit self, report: Report) fails Problem {
   if not @profiles.has(report.member) { fail :unknown_member(report.member) }
   @profiles[report.member] = [@profile_from(report)]
+}
+
+// Undoes `record`, as when an answer comes late or two members were taken for one. If the draw
+// reached a member, its reports are dropped, and all of its draws wait to be recorded again.
+pub fn Survey.reopen(edit self, id: Int) fails Problem {
+  if not (0 <= id < @ledger.rows.size) { fail :unknown_draw(id) }
+
+  if @ledger.rows[id].member() is some(member) {
+    _ = @profiles.swap_remove(member)
+    @ledger.forget(copy member)
+  } else {
+    @ledger.reopen(id)
+  }
 }
 
 fn Survey.names_of(self, lists: [Size]) -> List<Text> { lists.map(list => @sources[list].name) }

@@ -71,3 +71,20 @@ pub fn Ledger.mark_ineligible(edit self, id: Size) {
 
   @rows[id].status = :ineligible
 }
+
+// Puts a draw that reached no member back to waiting.
+pub fn Ledger.reopen(edit self, id: Size) {
+  require id < @rows.size, @rows[id].member() is none
+
+  @rows[id].status = :waiting
+}
+
+// Puts all of a member's draws back to waiting, and charges again for those that were refunded.
+pub fn Ledger.forget(edit self, member: Str) {
+  for edit row in @rows {
+    if row.member() == member { row.status = :waiting }
+  }
+
+  _ = @contacted.swap_remove(member)
+  @spent = @rows.sum(row => if row.status is :repeat(_) { 0 } else { row.cost })
+}

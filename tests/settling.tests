@@ -95,3 +95,32 @@ test "only a member that was reached can be settled, and only by a report that m
   expect survey.settle(Report { member: "chess", lists: ["z"] }) fails :unknown_list("z")
   expect survey.reports("chess") == [chess_in_both]
 }
+
+test "two members that were taken for one are told apart, and both are paid for" {
+  var survey = four_draws()
+  survey.record(0, answer("chess", ["a"]))
+  survey.record(2, answer("chess", ["b"]))
+  survey.reopen(each(0, 2))
+  expect survey.waiting().size == 4
+  survey.record(0, answer("north chess", ["a"]))
+  survey.record(2, answer("south chess", ["b"]))
+  expect survey.conflicts().is_empty() and survey.spent() == 70
+}
+
+test "a refund that was spent and then taken back shows as a debt, and stops further spending" {
+  var survey = four_draws()
+  survey.record(0, :answered(chess_in_both))
+  survey.record(2, :same_as("chess"))
+  _ = draw_in_order(edit survey, [2, 0])
+  survey.reopen(2)
+  expect survey.remaining() == -20
+  expect draw_in_order(edit survey, [1, 0]) fails :over_budget(10, -20)
+}
+
+test "an answer that comes late costs nothing more" {
+  var survey = four_draws()
+  survey.record(0, :no_answer)
+  survey.reopen(0)
+  survey.record(0, :answered(chess_in_both))
+  expect survey.reports("chess") == [chess_in_both] and survey.spent() == 70
+}

@@ -1,0 +1,139 @@
+// Runs generated fieldwork through the package, and through a notebook that's kept by hand.
+import multiframe { Report, Survey }
+import ./helpers { answer, draw_in_order, numbered }
+
+// There are few of everything, so that steps often meet.
+type Club = chess | choir | judo
+type Pick = Int where 0 <= it < 6
+type Times = Int where 0 <= it <= 2
+
+table Directory | size: Size | cost: Int {
+  a             | 4          | 3
+  b             | 2          | 5
+}
+
+const budget = 17
+
+data Claimed { a: Times, b: Times }
+
+fn Claimed.names(self) -> List<Text> { List<Text>.filled(@a, "a") + List<Text>.filled(@b, "b") }
+
+type Step =
+  | draw(Directory)
+  | report(Pick, Club, Claimed)
+  | recognize(Pick, Club)
+  | close(Pick, Bool)
+  | settle(Club, Claimed)
+  | reopen(Pick)
+
+// `calls` is in the order that they were made.
+data Notebook { drawn: List<Directory>, calls: List<Call>, said: List<(Club, Claimed)> }
+data Call { id: Int, club: Club?, is_ineligible: Bool = false }
+
+fn Notebook.waiting(self) -> List<Int> {
+  List.filled_by(@drawn.size, id => Int(id)).filter(id => @calls.all(call => call.id != id))
+}
+
+fn Notebook.has_met(self, club: Club) -> Bool { @calls.any(call => call.club == club) }
+
+// One contact for each club, and one for each draw that isn't known to be a club.
+fn Notebook.bill(self) -> Int {
+  var total = 0
+  for club in Club.all {
+    if @calls.first_where(call => call.club == club) is some(call) { total += @drawn[call.id].cost }
+  }
+
+  for id, directory in @drawn {
+    if not @calls.any(call => call.id == id and call.club is not none) { total += directory.cost }
+  }
+
+  total
+}
+
+// Whether some set of real directories would make everything in the notebook true.
+fn Notebook.could_be_true(self) -> Bool {
+  for directory in Directory.all {
+    calls = @calls.filter(call => @drawn[call.id] == directory)
+    var entries_needed = calls.count(call => call.is_ineligible)
+    for club in Club.all {
+      claims = @said.filter(line => line.0 == club).map(line => line.1)
+      first = claims.first() else continue
+      entries = if directory == :a { first.a } else { first.b }
+      if claims.any(other => other != first) { return false }
+      if calls.count(call => call.club == club) > entries { return false }
+      entries_needed += entries
+    }
+
+    if entries_needed > directory.size { return false }
+  }
+
+  true
+}
+
+fn picked(waiting: [Int], pick: Pick) -> Int? {
+  if waiting.is_empty() { return none }
+  waiting[pick % waiting.size]
+}
+
+fn apply(step: Step, edit survey: Survey, edit notebook: Notebook) {
+  waiting = notebook.waiting()
+  match step {
+    :draw(directory) => {
+      counts = if directory == :a { [1, 0] } else { [0, 1] }
+      if notebook.drawn.count(other => other == directory) == directory.size {
+        expect draw_in_order(edit survey, counts) fails :count_out_of_range(_, 0)
+      } else if notebook.bill() + directory.cost > budget {
+        expect draw_in_order(edit survey, counts) fails :over_budget(_, _)
+      } else {
+        _ = draw_in_order(edit survey, counts)
+        notebook.drawn.push(directory)
+      }
+    }
+    :report(pick, club, claimed) => if picked(waiting, pick) is some(id) {
+      survey.record(id, answer(club.name, claimed.names()))
+      notebook.calls.push(Call { id, club })
+      notebook.said.push((club, claimed))
+    }
+    :recognize(pick, club) => if picked(waiting, pick) is some(id) {
+      if notebook.has_met(club) {
+        survey.record(id, :same_as(club.name))
+        notebook.calls.push(Call { id, club })
+      } else {
+        expect survey.record(id, :same_as(club.name)) fails :unknown_member(_)
+      }
+    }
+    :close(pick, is_ineligible) => if picked(waiting, pick) is some(id) {
+      survey.record(id, if is_ineligible { :ineligible } else { :no_answer })
+      notebook.calls.push(Call { id, club: none, is_ineligible })
+    }
+    :settle(club, claimed) => {
+      report = Report { member: club.name, lists: claimed.names() }
+      if notebook.has_met(club) {
+        survey.settle(report)
+        notebook.said.retain(line => line.0 != club)
+        notebook.said.push((club, claimed))
+      } else {
+        expect survey.settle(report) fails :unknown_member(_)
+      }
+    }
+    :reopen(id) => if id < notebook.drawn.size {
+      survey.reopen(id)
+      club = notebook.calls.first_where(call => call.id == id)?.club
+      notebook.calls.retain(call => call.id != id and (club is none or call.club != club))
+      notebook.said.retain(line => line.0 != club)
+    } else {
+      expect survey.reopen(id) fails :unknown_draw(_)
+    }
+  }
+}
+
+test "charges and conflicts match a notebook" (steps: [Step; 30]) {
+  var survey = Survey.new(Directory.all.map(it => numbered(it.name, it.size, it.cost)), budget)
+  var notebook = Notebook { drawn: [], calls: [], said: [] }
+  for step in steps {
+    apply(step, edit survey, edit notebook)
+    expect survey.spent() == notebook.bill()
+    expect survey.waiting().map(draw => draw.id) == notebook.waiting()
+    expect survey.conflicts().is_empty() == notebook.could_be_true()
+  }
+}
