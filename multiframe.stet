@@ -5,13 +5,22 @@ pub module
 
 import ./core/allocation { Stratum, allocate, least_amount }
 import ./core/conflicts { differing_reports, list_conflicts }
+import ./core/estimator { WeightedDomain }
+import ./core/findings { summarize }
 import ./core/ledger { Ledger, Money }
 import ./core/problem
 import ./core/profiles { Profile, Profiles }
+import ./core/sample { ListSample, Sample, group_by_domain }
+import ./core/shares { Shares }
 import ./core/urn { Urn, is_random_number }
 
 pub type Conflict = conflicts.Conflict
+pub type Estimate = estimator.Estimate
+pub type Findings = findings.Findings
+pub type Overlap = findings.Overlap
 pub type Problem = problem.Problem
+pub type Share = shares.Share
+pub type Totals = findings.Totals
 
 // A list to draw from. An entry is whatever you need to make contact, and is never compared with
 // another list's. `cost` is the price of one contact, in the budget's unit, such as cents.
@@ -80,11 +89,11 @@ pub fn Survey.remaining(self) -> Int { @budget - @spent() }
 // draw from each, in the order that the lists were given.
 pub fn Survey.plan(self, amount: Int) -> List<Int> fails Problem {
   @check_affordable(money(amount))
-  strata = @sources.map(source => Stratum {
-    size: source.urn.entries.size,
-    taken: source.urn.drawn,
-    left: source.urn.left(),
-    cost: source.cost,
+  strata = List.filled_by(@sources.size, list => Stratum {
+    size: @sources[list].urn.entries.size,
+    taken: @ledger.rows.count(row => row.list == list and row.status is not :no_answer),
+    left: @sources[list].urn.left(),
+    cost: @sources[list].cost,
     variance: 1.0,
   })
 
@@ -183,6 +192,31 @@ pub fn Survey.reopen(edit self, id: Int) fails Problem {
   } else {
     @ledger.reopen(id)
   }
+}
+
+// Combines the findings. Every draw has to be recorded first, and every conflict settled.
+pub fn Survey.estimate(self) -> Findings fails Problem {
+  Sample { lists, domains } = @finished_sample()
+  weighted =
+    domains.map(domain => WeightedDomain { domain, shares: Shares.new(domain.lists.map(_ => 1)) })
+  summarize(@sources.map(source => source.name), @measures, lists, weighted)
+}
+
+fn Survey.finished_sample(self) -> Sample fails Problem {
+  unsettled = @conflicts()
+  if not unsettled.is_empty() { fail :unsettled(unsettled) }
+  waiting = @ledger.rows.count(row => row.status is :waiting)
+  if waiting > 0 { fail :draws_waiting(waiting) }
+
+  var lists = List<ListSample>()
+  for list, source in @sources {
+    size = source.urn.entries.size
+    answered = @ledger.rows.count(row => row.list == list and row.is_answered())
+    if answered == 0 and size > 0 { fail :no_answers(source.name) }
+    lists.push(ListSample { size, answered })
+  }
+
+  Sample { lists, domains: group_by_domain(@ledger.rows, @profiles) }
 }
 
 fn Survey.names_of(self, lists: [Size]) -> List<Text> { lists.map(list => @sources[list].name) }

@@ -1,3 +1,5 @@
+import ./conflicts { Conflict }
+
 // Why a call was refused. A call that's refused changes nothing.
 pub type Problem =
   | negative_amount(Int)
@@ -18,6 +20,10 @@ pub type Problem =
   | unknown_list(Text)
   | wrong_number_of_values(Int)
   | not_finite(Text)
+  | draws_waiting(Int)
+  | unsettled(List<Conflict>)
+  | no_answers(Text)
+  | values_too_large(Text)
 
 pub Problem is Shown {
   fn text(self) -> Text {
@@ -40,6 +46,10 @@ pub Problem is Shown {
       :unknown_list(list) => "no list is named {list}"
       :wrong_number_of_values(needed) => "each measure needs one value, {needed} in all"
       :not_finite(measure) => "the value for {measure} isn't finite"
+      :draws_waiting(count) => "record {count.with_noun("more draw", "more draws")} first"
+      :unsettled(conflicts) => "settle these first: {conflicts.map(each => "{each}").join("; ")}"
+      :no_answers(list) => "nothing is known about {list} until one of its entries answers"
+      :values_too_large(measure) => "the total or the variance of {measure} overflows"
     }
   }
 }

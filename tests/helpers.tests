@@ -13,3 +13,6 @@ pub fn draw_in_order(edit survey: Survey, counts: [Int]) -> List<Draw> {
 pub fn answer(member: Str, lists: [Text], values: [F64] = []) -> Outcome {
   :answered(Report { member, lists, values })
 }
+
+// Whether two numbers differ by no more than rounding would explain.
+pub fn is_near(a: F64, b: F64) -> Bool { (a - b).abs() <= 1e-9 * max(1.0, b.abs()) }
