@@ -11,8 +11,9 @@ import ./core/ledger { Ledger, Money }
 import ./core/problem
 import ./core/profiles { Profile, Profiles }
 import ./core/sample { ListSample, Sample, group_by_domain }
-import ./core/shares { Shares }
+import ./core/shares
 import ./core/urn { Urn, is_random_number }
+import ./core/weighting as weightings { even_shares, shares_by_sampling_rate }
 
 pub type Conflict = conflicts.Conflict
 pub type Estimate = estimator.Estimate
@@ -21,6 +22,7 @@ pub type Overlap = findings.Overlap
 pub type Problem = problem.Problem
 pub type Share = shares.Share
 pub type Totals = findings.Totals
+pub type Weighting = weightings.Weighting
 
 // A list to draw from. An entry is whatever you need to make contact, and is never compared with
 // another list's. `cost` is the price of one contact, in the budget's unit, such as cents.
@@ -195,11 +197,22 @@ pub fn Survey.reopen(edit self, id: Int) fails Problem {
 }
 
 // Combines the findings. Every draw has to be recorded first, and every conflict settled.
-pub fn Survey.estimate(self) -> Findings fails Problem {
-  Sample { lists, domains } = @finished_sample()
-  weighted =
-    domains.map(domain => WeightedDomain { domain, shares: Shares.new(domain.lists.map(_ => 1)) })
-  summarize(@sources.map(source => source.name), @measures, lists, weighted)
+pub fn Survey.estimate(self, weighting: Weighting) -> Findings fails Problem {
+  finished = @finished_sample()
+  chosen = @shares_for(finished, weighting)
+  weighted = List.filled_by(chosen.size, at => WeightedDomain {
+    domain: finished.domains[at],
+    shares: chosen[at],
+  })
+
+  summarize(@sources.map(source => source.name), @measures, finished.lists, weighted)
+}
+
+fn Survey.shares_for(self, finished: Sample, weighting: Weighting) -> List<shares.Shares> {
+  match weighting {
+    :by_sampling_rate => shares_by_sampling_rate(finished)
+    :even => even_shares(finished)
+  }
 }
 
 fn Survey.finished_sample(self) -> Sample fails Problem {

@@ -3,7 +3,7 @@ import ./helpers { answer, draw_in_order, is_near, numbered }
 
 // Each answer from a stands for 5 entries, and each from b for 3.
 fn worked_example() -> Survey {
-  var survey = Survey.new([numbered("a", 20, 1), numbered("b", 6, 1)], 9, ["people"])
+  var survey = Survey.new([numbered("a", 20, 1), numbered("b", 6, 1)], 10, ["people"])
   _ = draw_in_order(edit survey, [5, 2])
   survey.record(0, answer("judo", ["a"], [10.0]))
   survey.record(1, answer("choir", ["a"], [30.0]))
@@ -21,7 +21,7 @@ fn matches(estimate: Estimate, value: F64, variance: F64) -> Bool {
 }
 
 test "an even split gives the figures that were worked out by hand" {
-  findings = worked_example().estimate()
+  findings = worked_example().estimate(:even)
   expect findings.total.seen == 4
 
   // a's terms are 1, 1, 1/2 and 0, and b's are 1/2 and 1.
@@ -38,6 +38,15 @@ test "an even split gives the figures that were worked out by hand" {
   expect matches(findings.only_in["b"].measures["people"], 12.0, 12.0 * 8.0)
 }
 
+test "by sampling rate, the better sampled list gets more of an overlap, and a census gets it all" {
+  var survey = worked_example()
+  expect survey.estimate(:by_sampling_rate).overlaps[0].shares == [0.333333, 0.666667]
+  for draw in draw_in_order(edit survey, [0, 4]) { survey.record(draw.id, :ineligible) }
+
+  both = survey.estimate(:by_sampling_rate).overlaps[0]
+  expect both.shares == [0, 1] and matches(both.totals.members, 1.0, 0.0)
+}
+
 test "three shares add up to exactly one, and a list that adds nobody says so" {
   lists = [numbered("a", 1, 1), numbered("b", 1, 1), numbered("c", 1, 1), numbered("empty", 0, 1)]
   var survey = Survey.new(lists, 3)
@@ -45,7 +54,7 @@ test "three shares add up to exactly one, and a list that adds nobody says so" {
     survey.record(draw.id, answer("chess", ["a", "b", "c"]))
   }
 
-  findings = survey.estimate()
+  findings = survey.estimate(:even)
   expect findings.overlaps[0].shares == [0.333334, 0.333333, 0.333333]
   expect matches(findings.total.members, 1.0, 0.0)
   expect findings.only_in.keys() == ["a", "b", "c", "empty"]
@@ -58,42 +67,42 @@ test "a member with two entries in one list is counted once" {
     survey.record(draw.id, answer("chess", ["a", "a"]))
   }
 
-  expect matches(survey.estimate().total.members, 1.0, 0.0)
+  expect matches(survey.estimate(:even).total.members, 1.0, 0.0)
 }
 
 test "there are no totals while a draw is waiting or a conflict is open" {
   var survey = worked_example()
   _ = draw_in_order(edit survey, [0, 1])
-  expect survey.estimate() fails :draws_waiting(1)
+  expect survey.estimate(:even) fails :draws_waiting(1)
   survey.record(7, answer("judo", ["a", "b"], [10.0]))
-  expect survey.estimate() fails :unsettled([:reports_differ("judo")])
+  expect survey.estimate(:even) fails :unsettled([:reports_differ("judo")])
   survey.settle(Report { member: "judo", lists: ["a"], values: [10.0] })
-  expect survey.estimate() fails :unsettled([:entry_denied("judo", "b")])
+  expect survey.estimate(:even) fails :unsettled([:entry_denied("judo", "b")])
 
   // The settlement applies to both of judo's draws.
   survey.settle(Report { member: "judo", lists: ["a", "b"], values: [10.0] })
-  expect survey.estimate().overlaps[0].totals.members.value == 7.0
+  expect survey.estimate(:even).overlaps[0].totals.members.value == 7.0
 }
 
 test "a list needs one answer for totals, and two for standard errors" {
   var survey = Survey.new([numbered("a", 9, 1)], 9)
-  expect survey.estimate() fails :no_answers("a")
+  expect survey.estimate(:even) fails :no_answers("a")
   _ = draw_in_order(edit survey, [1])
   survey.record(0, :no_answer)
-  expect survey.estimate() fails :no_answers("a")
+  expect survey.estimate(:even) fails :no_answers("a")
   expect survey.plan(0) fails :amount_too_small(1)
 
   _ = draw_in_order(edit survey, [1])
   survey.record(1, answer("chess", ["a"]))
-  expect survey.estimate().total.members == Estimate { value: 9.0, standard_error: none }
+  expect survey.estimate(:even).total.members == Estimate { value: 9.0, standard_error: none }
 }
 
 test "a survey of no lists finds nobody" {
-  expect matches(Survey.new([], 0).estimate().total.members, 0.0, 0.0)
+  expect matches(Survey.new([], 0).estimate(:even).total.members, 0.0, 0.0)
 }
 
 test "a total or a variance that overflows is refused" {
   var survey = worked_example()
   survey.settle(Report { member: "chess", lists: ["a", "b"], values: [each(1e200, -1e308)] })
-  expect survey.estimate() fails :values_too_large("people")
+  expect survey.estimate(:even) fails :values_too_large("people")
 }

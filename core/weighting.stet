@@ -1,0 +1,34 @@
+// Chooses each domain's shares.
+
+import ./sample { ListSample, Sample }
+import ./shares { Shares }
+
+pub type Weighting =
+  // Favors the lists that were sampled most thoroughly, which suits the overlaps' own figures.
+  | by_sampling_rate
+  | even
+
+// Weights are scaled to add up to this, so that they have more digits than a Share keeps.
+const weight_scale = 1e12
+
+pub fn even_shares(sample: Sample) -> List<Shares> {
+  sample.domains.map(domain => Shares.new(domain.lists.map(_ => 1)))
+}
+
+// A list's estimate for a small domain has a variance in proportion to (N - n) / n, so its weight
+// is the inverse of that. A census has no variance, and leaves nothing for lists that were sampled.
+pub fn shares_by_sampling_rate(sample: Sample) -> List<Shares> {
+  sample.domains.map(domain => {
+    lists = domain.lists.map(list => sample.lists[list])
+    if lists.any(list => list.is_census()) {
+      return Shares.new(lists.map(list => if list.is_census() { 1 } else { 0 }))
+    }
+
+    total = lists.sum(sampling_odds)
+    Shares.new(lists.map(list => {
+      (sampling_odds(list) / total * weight_scale).to_int() else panic("each list has an answer")
+    }))
+  })
+}
+
+fn sampling_odds(list: ListSample) -> F64 { F64(list.answered) / F64(list.size - list.answered) }

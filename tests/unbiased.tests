@@ -1,0 +1,101 @@
+// Nobody is counted double, or left out: on average, and in a census, the estimates are the truth.
+import multiframe { Estimate, Findings, Totals, Weighting }
+import ./helpers { is_near }
+import ./towns { Club, new_survey, run_round }
+
+// The lists a, b and c have 5, 4 and 3 entries.
+const village: List<Club> = [
+  Club { lists: "a", people: 3.0 },
+  Club { lists: "aab", people: 20.0 },
+  Club { lists: "abc", people: 7.0 },
+  Club { lists: "ac", people: 45.0 },
+  Club { lists: "b", people: 11.0 },
+  Club { lists: "b", people: none },
+  Club { lists: "c", people: 100.0 },
+]
+
+// For each pair of entries, the random numbers that draw it.
+fn every_pair(size: Int) -> List<List<F64>> {
+  var pairs = List<List<F64>>()
+  for second in 1..size {
+    for first in 0..second {
+      pairs.push([(F64(first) + 0.5) / F64(size), (F64(second) - 0.5) / F64(size - 1)])
+    }
+  }
+
+  pairs
+}
+
+fn every_possible_survey(weighting: Weighting) -> List<Findings> {
+  var all = List<Findings>()
+  for from_a in every_pair(5) {
+    for from_b in every_pair(4) {
+      for from_c in every_pair(3) {
+        var survey = new_survey(village, "abc", 6)
+        run_round(edit survey, village, [2, 2, 2], from_a + from_b + from_c)
+        all.push(survey.estimate(weighting))
+      }
+    }
+  }
+
+  all
+}
+
+// An overlap that wasn't seen is estimated to be empty.
+fn estimates(all: [Findings], lists: Str, pick: fn(Totals) -> Estimate) -> List<Estimate> {
+  all.map(findings => {
+    if lists == "any" { return pick(findings.total) }
+    if lists.size == 1 { return pick(findings.only_in[lists]) }
+    overlap = findings.overlaps.first_where(found => found.lists.join("") == lists)
+      else return Estimate { value: 0.0, standard_error: 0.0 }
+    pick(overlap.totals)
+  })
+}
+
+fn expect_unbiased(all: [Estimate], truth: F64) {
+  count = F64(all.size)
+  expect is_near(all.sum(estimate => estimate.value) / count, truth)
+
+  actual = all.sum(estimate => (estimate.value - truth).powi(2))
+  reported = all.sum(estimate => (estimate.standard_error else panic("two answered")).powi(2))
+  expect is_near(reported, actual)
+}
+
+test "over all possible samples, each estimate and its variance average out to the truth" {
+  all = every_possible_survey(each(:even, :by_sampling_rate))
+  for (lists, members, people) in [
+    ("any", 6.0, 186.0),
+    ("a", 1.0, 3.0),
+    ("b", 1.0, 11.0),
+    ("c", 1.0, 100.0),
+    ("ab", 1.0, 20.0),
+    ("ac", 1.0, 45.0),
+    ("bc", 0.0, 0.0),
+    ("abc", 1.0, 7.0),
+  ] {
+    expect_unbiased(estimates(all, lists, totals => totals.members), members)
+    expect_unbiased(estimates(all, lists, totals => totals.measures["people"]), people)
+  }
+}
+
+type Times = Int where 0 <= it <= 2
+data Listing { a: Times, b: Times, c: Times, people: i16? }
+
+test "a census counts every listed club once, whatever the weighting" (listings: [Listing]) {
+  clubs = listings.map(it => Club {
+    lists: "a".repeat(it.a) + "b".repeat(it.b) + "c".repeat(it.c),
+    people: it.people.map(people => F64(people)),
+  })
+
+  counts = [listings.sum(it => it.a), listings.sum(it => it.b), listings.sum(it => it.c)]
+  var survey = new_survey(clubs, "abc", counts.sum())
+  run_round(edit survey, clubs, counts, List.filled(counts.sum(), 0.5))
+
+  sizes = clubs.filter(club => club.lists != "").filter_map(club => club.people)
+  for weighting in [Weighting.even, :by_sampling_rate] {
+    total = survey.estimate(weighting).total
+    expect total.seen == sizes.size
+    expect is_near(total.members.value, F64(sizes.size)) and total.members.standard_error == 0.0
+    expect is_near(total.measures["people"].value, sizes.sum())
+  }
+}
