@@ -4,7 +4,7 @@
 - **How is a member recognized?** Lists may spell one member differently, so entries are never compared across lists. The caller gives each member an identity, such as a registration number, and two draws are one member when their identities are equal byte for byte.
 - **Which contact is charged when two lists' costs differ?** The one that was recorded first, since that's the one that had to be made.
 - **What if a recognition was a mistake?** Reopening it brings the refunded charge back, even if the refund has been spent since. That's the only way to go over the budget. Refusing would leave the mistake in the totals.
-- **Whose variance is lowered?** That of one figure, which the caller picks, and by default the number of members. The same shares then serve every figure, so that the parts add up to the totals.
+- **Whose variance is lowered?** That of one figure, which the caller has to pick, since the shares that suit one can be poor for another. The same shares then serve every figure, so that the parts add up to the totals.
 
 ## Rules that must always hold
 1. Nobody is counted double: for every overlap, the shares given to its lists add up to exactly one, and none is negative.
@@ -12,4 +12,4 @@
 3. Contradictory reports are flagged, and I get no totals until they're settled.
 4. No draw takes me over my budget.
 5. Every entry of a list has the same chance of being drawn, and none is drawn twice.
-6. The weighting gives me steadier totals than splitting each overlap evenly would.
+6. The total that I tune the shares for is steadier than it would be with each overlap split evenly.

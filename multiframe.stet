@@ -10,9 +10,10 @@ import ./core/findings { summarize }
 import ./core/ledger { Ledger, Money }
 import ./core/problem
 import ./core/profiles { Profile, Profiles }
-import ./core/sample { ListSample, Sample, group_by_domain }
-import ./core/shares
+import ./core/sample { Figure, ListSample, Sample, group_by_domain }
+import ./core/shares { Shares }
 import ./core/urn { Urn, is_random_number }
+import ./core/variance_model { VarianceModel }
 import ./core/weighting as weightings { even_shares, shares_by_sampling_rate }
 
 pub type Conflict = conflicts.Conflict
@@ -208,11 +209,17 @@ pub fn Survey.estimate(self, weighting: Weighting) -> Findings fails Problem {
   summarize(@sources.map(source => source.name), @measures, finished.lists, weighted)
 }
 
-fn Survey.shares_for(self, finished: Sample, weighting: Weighting) -> List<shares.Shares> {
+fn Survey.shares_for(self, finished: Sample, weighting: Weighting) -> List<Shares> fails Problem {
   match weighting {
+    :best_for_count => VarianceModel.fit(finished, :members).shares()
+    :best_for(measure) => VarianceModel.fit(finished, @figure_named(measure)).shares()
     :by_sampling_rate => shares_by_sampling_rate(finished)
     :even => even_shares(finished)
   }
+}
+
+fn Survey.figure_named(self, measure: Str) -> Figure fails Problem {
+  :measure(@measures.find(measure) else fail :unknown_measure(measure))
 }
 
 fn Survey.finished_sample(self) -> Sample fails Problem {
@@ -226,7 +233,8 @@ fn Survey.finished_sample(self) -> Sample fails Problem {
     size = source.urn.entries.size
     answered = @ledger.rows.count(row => row.list == list and row.is_answered())
     if answered == 0 and size > 0 { fail :no_answers(source.name) }
-    lists.push(ListSample { size, answered })
+    ineligible = @ledger.rows.count(row => row.list == list and row.status is :ineligible)
+    lists.push(ListSample { size, answered, ineligible })
   }
 
   Sample { lists, domains: group_by_domain(@ledger.rows, @profiles) }

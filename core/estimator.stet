@@ -17,15 +17,15 @@ pub fn estimate_total(lists: [ListSample], domains: [WeightedDomain], figure: Fi
   for weighted in domains {
     for slot, list in weighted.domain.lists {
       share = F64(weighted.shares.parts[slot])
-      for observation in weighted.domain.observations[slot] {
-        terms[list].push(share * observation.value(figure))
+      for profile in weighted.domain.reached[slot] {
+        // A member's value is spread over its entries in a list, since each could have been drawn.
+        terms[list].push(share * figure.value_in(profile) / F64(profile.entries_in(list)))
       }
     }
   }
 
   var value = 0.0, variance: F64? = 0.0
   for at, list in lists {
-    if list.size == 0 { continue }
     value += list.expansion() * math.sum(terms[at])
     variance = match (variance, list_variance(list, terms[at])) {
       (some(so_far), some(more)) => so_far + more

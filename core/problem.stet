@@ -24,6 +24,7 @@ pub type Problem =
   | unsettled(List<Conflict>)
   | no_answers(Text)
   | values_too_large(Text)
+  | unknown_measure(Text)
 
 pub Problem is Shown {
   fn text(self) -> Text {
@@ -50,6 +51,7 @@ pub Problem is Shown {
       :unsettled(conflicts) => "settle these first: {conflicts.map(each => "{each}").join("; ")}"
       :no_answers(list) => "nothing is known about {list} until one of its entries answers"
       :values_too_large(measure) => "the total or the variance of {measure} overflows"
+      :unknown_measure(measure) => "no measure is named {measure}"
     }
   }
 }

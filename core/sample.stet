@@ -2,37 +2,33 @@
 // lists, so each member is in one domain.
 
 import ./ledger { Row }
-import ./profiles { Profiles }
+import ./profiles { Profile, Profiles }
 
 pub data Sample { lists: List<ListSample>, domains: List<Domain> }
 
-pub data ListSample { size: Size, answered: Size }
+// `answered` includes the entries that were found to be ineligible.
+pub data ListSample { size: Size, answered: Size, ineligible: Size = 0 }
 
-// `observations[i]` holds the draws from `lists[i]`, and `seen` counts the members that they
-// reached.
-pub data Domain { lists: List<Size>, observations: List<List<Observation>>, seen: Size }
-
-// A draw that reached a member, which has this many entries in the list that it was drawn from.
-pub data Observation { entries: Size, values: List<F64> }
+// `reached[i]` has a profile for each draw from `lists[i]`. `seen` counts each member only once.
+pub data Domain { lists: List<Size>, reached: List<List<Profile>>, seen: Size }
 
 // What's being added up.
 pub type Figure = members | measure(Size)
 
-// A member's value is spread over its entries in a list, since each is a chance of being drawn.
-pub fn Observation.value(self, figure: Figure) -> F64 {
-  of_member = match figure {
+pub fn Figure.value_in(self, profile: Profile) -> F64 {
+  match self {
     :members => 1.0
-    :measure(at) => @values[at]
+    :measure(at) => profile.values[at]
   }
-
-  of_member / F64(@entries)
 }
 
 // Whether every entry has answered, so that the list has no sampling error.
 pub fn ListSample.is_census(self) -> Bool { @answered == @size }
 
 // How many entries each answer stands for.
-pub fn ListSample.expansion(self) -> F64 { F64(@size) / F64(@answered) }
+pub fn ListSample.expansion(self) -> F64 {
+  if @is_census() { 1.0 } else { F64(@size) / F64(@answered) }
+}
 
 // The variance of the list's estimated total, for each unit of variance among its entries.
 pub fn ListSample.variance_factor(self) -> F64 { F64(@size - @answered) * @expansion() }
@@ -49,8 +45,7 @@ pub fn group_by_domain(rows: [Row], profiles: Profiles) -> List<Domain> {
     slot = lists.find(row.list) else panic("a settled member is in each list that led to it")
 
     edit domain = domains.get_or_insert_by(lists, () => unseen_domain(lists))
-    observation = Observation { entries: profile.entries_in(row.list), values: profile.values }
-    domain.observations[slot].push(observation)
+    domain.reached[slot].push(profile)
     if row.status is :contact(_) { domain.seen += 1 }
   }
 
@@ -60,5 +55,5 @@ pub fn group_by_domain(rows: [Row], profiles: Profiles) -> List<Domain> {
 }
 
 fn unseen_domain(lists: [Size]) -> Domain {
-  Domain { lists, observations: lists.map(_ => List<Observation>()), seen: 0 }
+  Domain { lists, reached: lists.map(_ => List<Profile>()), seen: 0 }
 }

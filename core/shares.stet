@@ -13,3 +13,10 @@ pub type Shares { pub readonly parts: List<Share> }
 pub fn Shares.new(weights: [Int]) -> Shares {
   Shares { parts: whole.split_by_weights(weights) else panic("some list has a positive weight") }
 }
+
+pub fn Shares.transfer(edit self, from: Size, to: Size, amount: Share) {
+  require from < @parts.size, to < @parts.size, 0 <= amount <= @parts[from]
+
+  @parts[from] -= amount
+  @parts[to] += amount
+}

@@ -4,6 +4,10 @@ import ./sample { ListSample, Sample }
 import ./shares { Shares }
 
 pub type Weighting =
+  // Minimizes the estimated variance of the total number of members.
+  | best_for_count
+  // Minimizes the estimated variance of this measure's total.
+  | best_for(Text)
   // Favors the lists that were sampled most thoroughly, which suits the overlaps' own figures.
   | by_sampling_rate
   | even

@@ -104,5 +104,28 @@ test "a survey of no lists finds nobody" {
 test "a total or a variance that overflows is refused" {
   var survey = worked_example()
   survey.settle(Report { member: "chess", lists: ["a", "b"], values: [each(1e200, -1e308)] })
-  expect survey.estimate(:even) fails :values_too_large("people")
+  expect survey.estimate(each(:even, :best_for("people"))) fails :values_too_large("people")
+}
+
+test "shares can be tuned for any values at all" (values: [F64; 4]) {
+  var survey = worked_example()
+  for at, member in ["judo", "choir", "chess", "rowing"] {
+    survey.settle(Report {
+      ..survey.reports(member)[0],
+      values: [values[at]],
+    }) catch :not_finite(_) {
+      expect not values[at].is_finite()
+    }
+  }
+
+  findings = survey.estimate(:best_for("people")) catch :values_too_large(_) {
+    expect values.any(value => value.is_finite() and value.abs() > 1e150)
+    return
+  }
+
+  expect findings.overlaps[0].shares.sum() == 1
+}
+
+test "shares can only be tuned for one of the survey's measures" {
+  expect worked_example().estimate(:best_for("income")) fails :unknown_measure("income")
 }

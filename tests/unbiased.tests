@@ -92,7 +92,7 @@ test "a census counts every listed club once, whatever the weighting" (listings:
   run_round(edit survey, clubs, counts, List.filled(counts.sum(), 0.5))
 
   sizes = clubs.filter(club => club.lists != "").filter_map(club => club.people)
-  for weighting in [Weighting.even, :by_sampling_rate] {
+  for weighting in [Weighting.even, :by_sampling_rate, :best_for_count, :best_for("people")] {
     total = survey.estimate(weighting).total
     expect total.seen == sizes.size
     expect is_near(total.members.value, F64(sizes.size)) and total.members.standard_error == 0.0

@@ -1,0 +1,181 @@
+// Predicts the variance of one figure's total for any shares, and finds the shares that minimize
+// it.
+//
+// The model pools all that was seen of a domain, whichever list led to it. Minimizing each list's
+// own sample variance would be simpler, but a list whose sample happened to miss an overlap would
+// look certain that it's empty, get all of its share, and drag the total down.
+
+import ./sample { Domain, Figure, ListSample, Sample }
+import ./shares { Share, Shares }
+import ./weighting { shares_by_sampling_rate }
+
+// The search ends when a pass saves less than this fraction of the starting variance, or after this
+// many passes. Any shares give valid totals, so stopping early only costs a little precision.
+const least_saving = 1e-9
+const most_passes = 1000
+
+// A small sample often misses the members that only its list has. The list would then look uniform,
+// and the shares would swing further than the evidence warrants. So the model gives each list this
+// many imagined draws of such members. They steady the shares, and are never counted in a total.
+const smoothing_draws = 1.0
+
+pub type VarianceModel { lists: List<ListModel>, domains: List<DomainModel> }
+
+// `total` is the part of the figure that the current shares give to the list. `entries` is
+// estimated like the domains are, although the true number is known, so that no variance comes out
+// negative.
+data ListModel { variance_factor: F64, entries: F64, total: F64 = 0.0, imagined_squares: F64 = 0.0 }
+
+data DomainModel { total: F64, parts: List<Part>, shares: Shares }
+
+// A domain's entries in one of its lists, and the sum of their squared values.
+data Part { list: Size, entries: F64 = 0.0, squares: F64 = 0.0 }
+
+// Returns a model whose shares are the best for this figure.
+pub fn VarianceModel.fit(sample: Sample, figure: Figure) -> VarianceModel {
+  var model = VarianceModel.new(sample, figure)
+  model.smooth(sample.lists)
+  model.minimize()
+  model
+}
+
+// Starts with shares that go by sampling rate.
+fn VarianceModel.new(sample: Sample, figure: Figure) -> VarianceModel {
+  var lists = sample.lists.map(list => ListModel {
+    variance_factor: list.variance_factor(),
+    entries: F64(list.ineligible) * list.expansion(),
+  })
+
+  var domains = List<DomainModel>()
+  unit = working_unit(sample, figure)
+  for at, shares in shares_by_sampling_rate(sample) {
+    domain = pool(sample, sample.domains[at], shares, figure, unit)
+    for slot, part in domain.parts {
+      lists[part.list].entries += part.entries
+      lists[part.list].total += F64(shares.parts[slot]) * domain.total
+    }
+
+    domains.push(domain)
+  }
+
+  VarianceModel { lists, domains }
+}
+
+// Values are measured against the largest, so that their squares neither overflow nor vanish.
+fn working_unit(sample: Sample, figure: Figure) -> F64 {
+  var largest = 0.0
+  for domain in sample.domains {
+    for profiles in domain.reached {
+      for profile in profiles { largest = max(largest, figure.value_in(profile).abs()) }
+    }
+  }
+
+  if largest > 0.0 { largest } else { 1.0 }
+}
+
+fn pool(sample: Sample, domain: Domain, shares: Shares, figure: Figure, unit: F64) -> DomainModel {
+  var total = 0.0, parts = domain.lists.map(list => Part { list })
+  for slot, list in domain.lists {
+    weight = F64(shares.parts[slot]) * sample.lists[list].expansion()
+    for profile in domain.reached[slot] {
+      members = weight / F64(profile.entries_in(list))
+      value = figure.value_in(profile) / unit
+      total += members * value
+      for edit part in parts {
+        entries = F64(profile.entries_in(part.list))
+        part.entries += members * entries
+        part.squares += members * value.powi(2) / entries
+      }
+    }
+  }
+
+  DomainModel { total, parts, shares }
+}
+
+// Adds the imagined members, whose values are like those of the list's other entries.
+fn VarianceModel.smooth(edit self, samples: [ListSample]) {
+  var totals = List.filled(@lists.size, 0.0), squares = List.filled(@lists.size, 0.0)
+  for domain in @domains {
+    for part in domain.parts {
+      totals[part.list] += domain.total
+      squares[part.list] += part.squares
+    }
+  }
+
+  for at, sample in samples {
+    if sample.is_census() { continue }
+    edit list = @lists[at]
+    imagined = smoothing_draws * (sample.expansion() - 1.0)
+    list.total += imagined * totals[at] / list.entries
+    list.imagined_squares = imagined * squares[at] / list.entries
+    list.entries += imagined
+  }
+}
+
+pub fn VarianceModel.shares(self) -> List<Shares> { @domains.map(domain => domain.shares) }
+
+// The variance is a convex quadratic in the shares, so it's at its least when no transfer between
+// two lists of one overlap would lower it.
+fn VarianceModel.minimize(edit self) {
+  var start = 0.0
+  for at, variance in @entry_variances() { start += @lists[at].variance_factor * variance }
+
+  for _ in 0..most_passes {
+    var saved = 0.0
+    for edit domain in @domains {
+      for from in 0..domain.parts.size {
+        for to in 0..domain.parts.size {
+          if from != to { saved += domain.transfer(from, to, edit @lists) }
+        }
+      }
+    }
+
+    if saved <= start * least_saving { return }
+  }
+}
+
+// For each list, the variance among its entries' weighted values, in the model's own unit.
+pub fn VarianceModel.entry_variances(self) -> List<F64> {
+  var squares = @lists.map(list => list.imagined_squares)
+  for domain in @domains {
+    for slot, part in domain.parts {
+      squares[part.list] += F64(domain.shares.parts[slot]).powi(2) * part.squares
+    }
+  }
+
+  List.filled_by(@lists.size, at => {
+    list = @lists[at]
+    if list.entries == 0.0 { return 0.0 }
+
+    // Rounding can take a variance of 0 just below it.
+    max(squares[at] / list.entries - (list.total / list.entries).powi(2), 0.0)
+  })
+}
+
+// Moves as much of one list's share to another as lowers the variance, and returns what that saves.
+fn DomainModel.transfer(edit self, from: Size, to: Size, edit lists: [ListModel]) -> F64 {
+  (from_slope, from_curvature) = @response(from, lists)
+  (to_slope, to_curvature) = @response(to, lists)
+  fall = from_slope - to_slope
+  curvature = from_curvature + to_curvature
+  if fall <= 0.0 or curvature <= 0.0 { return 0.0 }
+
+  best = min(fall / (2.0 * curvature), F64(@shares.parts[from]))
+  amount = Share.from_float(best, :half_even) else panic("a share is from 0 to 1")
+  @shares.transfer(from, to, amount)
+
+  moved = F64(amount)
+  lists[@parts[from].list].total -= moved * @total
+  lists[@parts[to].list].total += moved * @total
+  moved * (fall - curvature * moved)
+}
+
+// Adding x to one list's share adds slope * x + curvature * x² to the variance.
+fn DomainModel.response(self, slot: Size, lists: [ListModel]) -> (F64, F64) {
+  part = @parts[slot]
+  list = lists[part.list]
+  scale = list.variance_factor / list.entries
+  slope = 2.0 * (F64(@shares.parts[slot]) * part.squares - @total * list.total / list.entries)
+  curvature = part.squares - @total.powi(2) / list.entries
+  (scale * slope, scale * curvature)
+}
