@@ -13,7 +13,7 @@ import ./core/profiles { Profile, Profiles }
 import ./core/sample { Figure, ListSample, Sample, group_by_domain }
 import ./core/shares { Shares }
 import ./core/urn { Urn, is_random_number }
-import ./core/variance_model { VarianceModel }
+import ./core/variance_model { VarianceModel, variances_for_planning }
 import ./core/weighting as weightings { even_shares, shares_by_sampling_rate }
 
 pub type Conflict = conflicts.Conflict
@@ -91,13 +91,25 @@ pub fn Survey.remaining(self) -> Int { @budget - @spent() }
 // Divides an amount among the lists by their sizes and costs, and returns how many more entries to
 // draw from each, in the order that the lists were given.
 pub fn Survey.plan(self, amount: Int) -> List<Int> fails Problem {
+  @divide(amount, @sources.map(_ => 1.0))
+}
+
+// Like `plan`, but also favors the lists whose answers have varied most, for this measure's total
+// or else for the number of members. The survey has to be ready for `estimate`.
+pub fn Survey.plan_from_findings(self, amount: Int, measure: Str? = none) -> List<Int>
+    fails Problem {
+  figure = if measure is some(name) { @figure_named(name) } else { Figure.members }
+  @divide(amount, variances_for_planning(@finished_sample(), figure))
+}
+
+fn Survey.divide(self, amount: Int, variances: [F64]) -> List<Int> fails Problem {
   @check_affordable(money(amount))
   strata = List.filled_by(@sources.size, list => Stratum {
     size: @sources[list].urn.entries.size,
     taken: @ledger.rows.count(row => row.list == list and row.status is not :no_answer),
     left: @sources[list].urn.left(),
     cost: @sources[list].cost,
-    variance: 1.0,
+    variance: variances[list],
   })
 
   needed = least_amount(strata)

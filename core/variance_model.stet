@@ -19,6 +19,9 @@ const most_passes = 1000
 // many imagined draws of such members. They steady the shares, and are never counted in a total.
 const smoothing_draws = 1.0
 
+// In the model's unit, values that are all the same can show this much variance.
+const rounding_noise = 1e-12
+
 pub type VarianceModel { lists: List<ListModel>, domains: List<DomainModel> }
 
 // `total` is the part of the figure that the current shares give to the list. `entries` is
@@ -30,6 +33,19 @@ data DomainModel { total: F64, parts: List<Part>, shares: Shares }
 
 // A domain's entries in one of its lists, and the sum of their squared values.
 data Part { list: Size, entries: F64 = 0.0, squares: F64 = 0.0 }
+
+// Each list's variance as a multiple of their average. That average counts as one more answer, so
+// that a list isn't starved of draws because its first few answers happened to be alike.
+pub fn variances_for_planning(sample: Sample, figure: Figure) -> List<F64> {
+  variances = VarianceModel.fit(sample, figure).entry_variances()
+  if variances.sum() <= rounding_noise { return variances.map(_ => 1.0) }
+
+  List.filled_by(variances.size, list => {
+    relative = variances[list] / variances.sum() * F64(variances.size)
+    answered = F64(sample.lists[list].answered)
+    (answered * relative + 1.0) / (answered + 1.0)
+  })
+}
 
 // Returns a model whose shares are the best for this figure.
 pub fn VarianceModel.fit(sample: Sample, figure: Figure) -> VarianceModel {
@@ -135,7 +151,7 @@ fn VarianceModel.minimize(edit self) {
 }
 
 // For each list, the variance among its entries' weighted values, in the model's own unit.
-pub fn VarianceModel.entry_variances(self) -> List<F64> {
+fn VarianceModel.entry_variances(self) -> List<F64> {
   var squares = @lists.map(list => list.imagined_squares)
   for domain in @domains {
     for slot, part in domain.parts {

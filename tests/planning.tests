@@ -1,5 +1,5 @@
 import multiframe { Survey }
-import ./helpers { draw_in_order, numbered }
+import ./helpers { answer, draw_in_order, numbered }
 
 test "effort goes with a list's size, and against the square root of its cost" {
   lists = [numbered("a", 1000, 1), numbered("b", 2000, 1), numbered("c", 1000, 4)]
@@ -39,4 +39,33 @@ test "a plan can be drawn, and leaves too little for one more draw" (
     expect counts[at] >= min(1, list.entries.size)
     expect counts[at] == list.entries.size or list.cost > survey.remaining()
   }
+}
+
+// Four draws from each of two lists that are alike in size and cost.
+fn after_pilot(people: [F64; 8]) -> Survey {
+  var survey = Survey.new([numbered("a", 500, 1), numbered("b", 500, 1)], 108, ["people"])
+  for draw in draw_in_order(edit survey, [4, 4]) {
+    survey.record(draw.id, answer(draw.entry, [draw.list], [people[draw.id]]))
+  }
+
+  survey
+}
+
+test "after a pilot, the list that varies gets more effort, and the other still gets some" {
+  survey = after_pilot([5.0, 5.0, 5.0, 5.0, 1.0, 90.0, 3.0, 40.0])
+
+  // The variances for planning are 1/5 and 9/5, so the samples end up as 27 and 81.
+  expect survey.plan_from_findings(100, "people") == [23, 77]
+  expect survey.plan_from_findings(100) == [50, 50]
+}
+
+test "a pilot in which nothing varies leaves the plan as it was" {
+  expect after_pilot([each(0.0, 0.1); 8]).plan_from_findings(100, "people") == [50, 50]
+}
+
+test "planning from findings needs finished fieldwork and a known measure" {
+  var survey = after_pilot([1.0; 8])
+  expect survey.plan_from_findings(10, "income") fails :unknown_measure("income")
+  _ = draw_in_order(edit survey, [1, 0])
+  expect survey.plan_from_findings(10) fails :draws_waiting(1)
 }
