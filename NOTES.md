@@ -13,3 +13,14 @@
 4. No draw takes me over my budget.
 5. Every entry of a list has the same chance of being drawn, and none is drawn twice.
 6. The total that I tune the shares for is steadier than it would be with each overlap split evenly.
+
+## Other rules
+- A plan gives every list one draw before any gets a second, and a second before any gets more. It's refused if the amount can't cover the first ones.
+- A plan draws a free list whole, and keeps the money that can't buy another draw.
+- A draw that gets no answer, or finds an ineligible entry, is still paid for.
+- Totals need one answer from each list that has entries. Standard errors need two, unless the list has only one entry.
+- Lists, measures and the entries of one list must have distinct names, and a member's identity can't be blank.
+- Two reports agree only if their values are exactly equal. A report that differs from an earlier settlement is a new conflict.
+- An overlap that no contacted member is in isn't listed.
+- Money is in whole units. Lists are refused if the cost of all their entries together doesn't fit in an Int.
+- Totals are refused if a measure's total or variance overflows an F64.

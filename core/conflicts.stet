@@ -22,6 +22,14 @@ pub Conflict is Shown {
   }
 }
 
+// The members to ask again.
+pub fn Conflict.members(self) -> List<Text> {
+  match self {
+    :reports_differ(member) | :entry_denied(member, _) => [member]
+    :too_many_claims(_, members) => members
+  }
+}
+
 pub fn differing_reports(profiles: Profiles) -> List<Conflict> {
   var conflicts = List<Conflict>()
   for member, versions in profiles {

@@ -73,6 +73,7 @@ test "a list can't have more members than entries" {
   expect survey.conflicts().is_empty()
   survey.record(3, answer("judo", ["b"]))
   expect survey.conflicts() == [:too_many_claims("b", ["chess", "choir"])]
+  expect survey.conflicts()[0].members() == ["chess", "choir"]
   survey.settle(Report { member: "choir", lists: ["a"] })
   expect survey.conflicts().is_empty()
 }
