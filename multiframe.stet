@@ -4,10 +4,10 @@
 pub module
 
 import ./core/allocation { Stratum, allocate, least_amount }
-import ./core/conflicts { differing_reports, list_conflicts }
+import ./core/conflicts { differing_reports, list_conflicts, no_entry_is_denied, reports_agree }
 import ./core/estimator { WeightedDomain }
 import ./core/findings { summarize }
-import ./core/ledger { Ledger, Money }
+import ./core/ledger { Ledger, Money, Row }
 import ./core/problem
 import ./core/profiles { Profile, Profiles }
 import ./core/sample { Figure, ListSample, Sample, group_by_domain }
@@ -52,6 +52,15 @@ pub type Outcome =
   | ineligible
   // Nothing was learned. The entries that did answer stand in for this one.
   | no_answer
+
+// Whether this outcome names the member that the row's draw reached.
+spec fn Outcome.is_member_of(self, row: Row) -> Bool {
+  match self {
+    :answered(report) => row.member() == report.member
+    :same_as(member) => row.member() == member
+    :ineligible | :no_answer => false
+  }
+}
 
 pub type Survey {
   budget: Money,
@@ -120,6 +129,8 @@ fn Survey.divide(self, amount: Int, variances: [F64]) -> List<Int> fails Problem
 // Draws `counts[i]` more entries from list i, and charges for them. Each draw uses the next of the
 // random numbers, which should be independent and uniform, at least 0 and below 1.
 pub fn Survey.draw(edit self, counts: [Int], random_numbers: [F64]) -> List<Draw> fails Problem {
+  tested claim if succeeds { @spent() <= old @budget }
+
   @check_affordable(@cost_of(counts))
   needed = counts.sum()
   if random_numbers.size < needed { fail :too_few_random_numbers(needed) }
@@ -151,6 +162,16 @@ pub fn Survey.waiting(self) -> List<Draw> {
 
 // Records what came of a draw. If it reached a member that's known already, it's refunded.
 pub fn Survey.record(edit self, id: Int, outcome: Outcome) fails Problem {
+  claim if fails { identical(self, old self) }
+  claim if succeeds {
+    is_repeat = (old @ledger.rows).any(row => outcome.is_member_of(row))
+    @spent() == old @spent() - if is_repeat { @ledger.rows[id].cost } else { 0 }
+  }
+
+  claim if succeeds and outcome is :answered(_) | :same_as(_) {
+    outcome.is_member_of(@ledger.rows[id])
+  }
+
   if not (0 <= id < @ledger.rows.size) { fail :unknown_draw(id) }
   if @ledger.rows[id].status is not :waiting { fail :already_recorded(id) }
 
@@ -171,8 +192,18 @@ pub fn Survey.record(edit self, id: Int, outcome: Outcome) fails Problem {
 
 // The contradictions that have to be settled before there can be totals.
 pub fn Survey.conflicts(self) -> List<Conflict> {
+  claim if result.is_empty() { reports_agree(@profiles) }
+  claim if result.is_empty() {
+    every list in 0..@sources.size { no_entry_is_denied(list, @ledger.rows, @profiles) }
+  }
+
   var found = differing_reports(@profiles)
   for list, source in @sources {
+    invariant if found.is_empty() { reports_agree(@profiles) }
+    invariant if found.is_empty() {
+      every earlier in 0..list { no_entry_is_denied(earlier, @ledger.rows, @profiles) }
+    }
+
     found += list_conflicts(list, source.name, source.urn.entries.size, @ledger.rows, @profiles)
   }
 
@@ -211,6 +242,16 @@ pub fn Survey.reopen(edit self, id: Int) fails Problem {
 
 // Combines the findings. Every draw has to be recorded first, and every conflict settled.
 pub fn Survey.estimate(self, weighting: Weighting) -> Findings fails Problem {
+  claim if succeeds { @conflicts().is_empty() }
+
+  // No total rests on a missing report, on one of two that disagree, or on one that denies an entry
+  // that led to it.
+  claim if succeeds { @ledger.rows.all(row => row.status is not :waiting) }
+  claim if succeeds { reports_agree(@profiles) }
+  claim if succeeds {
+    every list in 0..@sources.size { no_entry_is_denied(list, @ledger.rows, @profiles) }
+  }
+
   finished = @finished_sample()
   chosen = @shares_for(finished, weighting)
   weighted = List.filled_by(chosen.size, at => WeightedDomain {

@@ -31,6 +31,8 @@ pub fn Conflict.members(self) -> List<Text> {
 }
 
 pub fn differing_reports(profiles: Profiles) -> List<Conflict> {
+  claim if result.is_empty() { reports_agree(profiles) }
+
   var conflicts = List<Conflict>()
   for member, versions in profiles {
     if versions.size > 1 { conflicts.push(:reports_differ(member)) }
@@ -48,6 +50,8 @@ pub fn list_conflicts(
   rows: [Row],
   profiles: Profiles,
 ) -> List<Conflict> {
+  claim if result.is_empty() { no_entry_is_denied(list, rows, profiles) }
+
   times_drawn = count_draws(list, rows)
   var conflicts = List<Conflict>(), claimants = List<Text>(), unmatched_claims = 0
   for member, versions in profiles {
@@ -67,10 +71,28 @@ pub fn list_conflicts(
 }
 
 fn count_draws(list: Size, rows: [Row]) -> Map<Text, Int> {
+  claim every member: Text { (result.get(member) else 0) == draws_of(member, list, rows) }
+
   var counts = Map<Text, Int>()
   for row in rows {
     if row.list == list and row.member() is some(member) { counts.increment(member) }
   }
 
   counts
+}
+
+spec fn draws_of(member: Text, list: Int, rows: [Row]) -> Int {
+  rows.count(row => row.list == list and row.member() == member)
+}
+
+pub spec fn reports_agree(profiles: Profiles) -> Bool {
+  every _, versions in profiles { versions.size <= 1 }
+}
+
+pub spec fn no_entry_is_denied(list: Int, rows: [Row], profiles: Profiles) -> Bool {
+  every member, versions in profiles {
+    if versions is [profile] {
+      profile.lists.count(named => named == list) >= draws_of(member, list, rows)
+    }
+  }
 }
