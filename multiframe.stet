@@ -69,6 +69,10 @@ pub type Survey {
   ledger: Ledger,
   profiles: Profiles,
 }
+  // A call that's refused changes nothing.
+  claim every method {
+    if fails { identical(self, old self) }
+  }
 
 type Source { name: Text, cost: Money, urn: Urn }
 
@@ -162,7 +166,6 @@ pub fn Survey.waiting(self) -> List<Draw> {
 
 // Records what came of a draw. If it reached a member that's known already, it's refunded.
 pub fn Survey.record(edit self, id: Int, outcome: Outcome) fails Problem {
-  claim if fails { identical(self, old self) }
   claim if succeeds {
     is_repeat = (old @ledger.rows).any(row => outcome.is_member_of(row))
     @spent() == old @spent() - if is_repeat { @ledger.rows[id].cost } else { 0 }
