@@ -76,8 +76,30 @@ pub type Survey {
 
 type Source { name: Text, cost: Money, urn: Urn }
 
+spec fn Source.is_untouched_copy_of(self, list: SourceList) -> Bool {
+  @name == list.name and @cost == list.cost and @urn.entries == list.entries and @urn.drawn == 0
+}
+
+// Whether there's a count for each list, and the list has that many entries left.
+spec fn are_available(sources: [Source], counts: [Int]) -> Bool {
+  counts.size == sources.size
+    and every list, source in sources { 0 <= counts[list] <= source.urn.left() }
+}
+
+// What it costs to draw `counts[i]` entries from each list i.
+spec fn price_of(sources: [Source], counts: [Int]) -> Int {
+  range_list(0, counts.size)
+    .sum(list => (counts.get(list) else 0) * (sources.get(list)?.cost else 0))
+}
+
 // `measures` names the numbers that each member is asked for. Members are counted in any case.
 pub fn Survey.new(lists: [SourceList], budget: Int, measures: [Text] = []) -> Survey fails Problem {
+  claim if succeeds { result.remaining() == budget and result.spent() == 0 }
+  claim if succeeds { result.sources.size == lists.size }
+  claim if succeeds {
+    every at, source in result.sources { source.is_untouched_copy_of(lists[at]) }
+  }
+
   if first_repeat(measures) is some(name) { fail :repeated_measure(name) }
   if first_repeat(lists.map(list => list.name)) is some(name) { fail :repeated_list(name) }
 
@@ -133,7 +155,15 @@ fn Survey.divide(self, amount: Int, variances: [F64]) -> List<Int> fails Problem
 // Draws `counts[i]` more entries from list i, and charges for them. Each draw uses the next of the
 // random numbers, which should be independent and uniform, at least 0 and below 1.
 pub fn Survey.draw(edit self, counts: [Int], random_numbers: [F64]) -> List<Draw> fails Problem {
-  tested claim if succeeds { @spent() <= old @budget }
+  claim if succeeds { @spent() <= @budget }
+  claim if succeeds { @spent() == old @spent() + price_of(old @sources, counts) }
+
+  // Every round that's possible and affordable is drawn.
+  claim succeeds
+    == (are_available(old @sources, counts)
+      and price_of(old @sources, counts) <= old @remaining()
+      and counts.sum() <= random_numbers.size
+      and every at in 0..counts.sum() { 0.0 <= random_numbers[at] < 1.0 })
 
   @check_affordable(@cost_of(counts))
   needed = counts.sum()
@@ -144,7 +174,16 @@ pub fn Survey.draw(edit self, counts: [Int], random_numbers: [F64]) -> List<Draw
 
   var draws = List<Draw>()
   for list, count in counts {
-    for _ in 0..count {
+    invariant @sources.size == (old @sources).size
+    invariant every at, source in @sources { source.cost == (old @sources)[at].cost }
+    invariant @spent() == old @spent() + price_of(old @sources, counts[..list])
+
+    for done in 0..count {
+      invariant @sources.size == (old @sources).size
+      invariant every at, source in @sources { source.cost == (old @sources)[at].cost }
+      invariant @spent()
+        == old @spent() + price_of(old @sources, counts[..list]) + done * @sources[list].cost
+
       entry = @sources[list].urn.draw(random_numbers[draws.size])
       id = @ledger.add(list, entry, @sources[list].cost)
       draws.push(@draw_with_id(id))
@@ -315,10 +354,15 @@ fn Survey.profile_from(self, report: Report) -> Profile fails Problem {
 }
 
 fn Survey.cost_of(self, counts: [Int]) -> Int fails Problem {
+  claim succeeds == are_available(@sources, counts)
+  claim if succeeds { result == price_of(@sources, counts) }
+
   if counts.size != @sources.size { fail :wrong_number_of_counts(@sources.size) }
 
   var total = 0
   for list, source in @sources {
+    invariant total == price_of(@sources, counts[..list])
+
     left = source.urn.left()
     if not (0 <= counts[list] <= left) { fail :count_out_of_range(source.name, left) }
     total += counts[list] * source.cost
