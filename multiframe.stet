@@ -86,6 +86,14 @@ spec fn are_available(sources: [Source], counts: [Int]) -> Bool {
     and every list, source in sources { 0 <= counts[list] <= source.urn.left() }
 }
 
+// Whether the draws can be made for this amount, and leave too little of it to buy one more.
+spec fn make_full_use_of(sources: [Source], counts: [Int], amount: Int) -> Bool {
+  unspent = amount - price_of(sources, counts)
+  are_available(sources, counts)
+    and unspent >= 0
+    and every list, source in sources { counts[list] == source.urn.left() or source.cost > unspent }
+}
+
 // What it costs to draw `counts[i]` entries from each list i.
 spec fn price_of(sources: [Source], counts: [Int]) -> Int {
   range_list(0, counts.size)
@@ -126,6 +134,13 @@ pub fn Survey.remaining(self) -> Int { @budget - @spent() }
 // Divides an amount among the lists by their sizes and costs, and returns how many more entries to
 // draw from each, in the order that the lists were given.
 pub fn Survey.plan(self, amount: Int) -> List<Int> fails Problem {
+  claim if succeeds {
+    make_full_use_of(@sources, result, amount) and amount <= @remaining()
+  }
+
+  // An amount that would buy a draw from every list is always enough.
+  claim if @sources.sum(source => source.cost) <= amount <= @remaining() { succeeds }
+
   @divide(amount, @sources.map(_ => 1.0))
 }
 
@@ -133,11 +148,19 @@ pub fn Survey.plan(self, amount: Int) -> List<Int> fails Problem {
 // or else for the number of members. The survey has to be ready for `estimate`.
 pub fn Survey.plan_from_findings(self, amount: Int, measure: Str? = none) -> List<Int>
     fails Problem {
+  claim if succeeds {
+    make_full_use_of(@sources, result, amount) and amount <= @remaining()
+  }
+
   figure = if measure is some(name) { @figure_named(name) } else { Figure.members }
   @divide(amount, variances_for_planning(@finished_sample(), figure))
 }
 
 fn Survey.divide(self, amount: Int, variances: [F64]) -> List<Int> fails Problem {
+  claim if succeeds {
+    make_full_use_of(@sources, result, amount) and amount <= @remaining()
+  }
+
   @check_affordable(money(amount))
   strata = List.filled_by(@sources.size, list => Stratum {
     size: @sources[list].urn.entries.size,

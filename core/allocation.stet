@@ -5,18 +5,39 @@
 // n close to Neyman's optimum, which is in proportion to N S / √cost, and copes with whole numbers,
 // earlier rounds and lists that run out.
 
+import ./ledger { Money }
+
 // `taken` counts the list's sample so far, and `left` the entries that can still be drawn.
-pub data Stratum { size: Size, taken: Size, left: Size, cost: Int, variance: F64 }
+pub data Stratum { size: Size, taken: Size, left: Size, cost: Money, variance: F64 }
 
 // What it costs to give every list a first draw, without which there can be no totals.
 pub fn least_amount(strata: [Stratum]) -> Int {
   strata.sum(stratum => if stratum.taken == 0 and stratum.left > 0 { stratum.cost } else { 0 })
 }
 
+pub spec fn cost_of_plan(strata: [Stratum], counts: [Int]) -> Int {
+  range_list(0, counts.size)
+    .sum(list => (counts.get(list) else 0) * (strata.get(list)?.cost else 0))
+}
+
 // Returns how many more entries to draw from each list.
-pub fn allocate(strata: [Stratum], amount: Int) -> List<Int> {
+pub fn allocate(strata: [Stratum], amount: Money) -> List<Int> {
+  claim result.size == strata.size
+  claim every list, stratum in strata { 0 <= result[list] <= stratum.left }
+  claim cost_of_plan(strata, result) <= amount
+
+  // Money is only kept if it can't buy another draw.
+  claim every list, stratum in strata {
+    result[list] == stratum.left or cost_of_plan(strata, result) + stratum.cost > amount
+  }
+
   var counts = List.filled(strata.size, 0), unspent = amount
   while best_buy(strata, counts, unspent) is some(list) {
+    invariant counts.size == strata.size
+    invariant every at, stratum in strata { 0 <= counts[at] <= stratum.left }
+    invariant unspent == amount - cost_of_plan(strata, counts) and unspent >= 0
+
+    proof one_more_draw(strata, counts, list)
     counts[list] += 1
     unspent -= strata[list].cost
   }
@@ -24,7 +45,27 @@ pub fn allocate(strata: [Stratum], amount: Int) -> List<Int> {
   counts
 }
 
+proof fn one_more_draw(strata: [Stratum], counts: [Int], list: Int) {
+  require counts.size == strata.size, 0 <= list < counts.size
+
+  spec more = counts.with_item_at(list, counts[list] + 1)
+  claim cost_of_plan(strata, more) == cost_of_plan(strata, counts) + strata[list].cost
+
+  sum_differs_at(
+    range_list(0, counts.size),
+    list,
+    at => (counts.get(at) else 0) * (strata.get(at)?.cost else 0),
+    at => (more.get(at) else 0) * (strata.get(at)?.cost else 0),
+  )
+}
+
 fn best_buy(strata: [Stratum], counts: [Int], unspent: Int) -> Size? {
+  claim if result is some(list) {
+    list < strata.size and counts[list] < strata[list].left and strata[list].cost <= unspent
+  } else {
+    every list, stratum in strata { counts[list] >= stratum.left or stratum.cost > unspent }
+  }
+
   var best: Size? = none, best_priority = (0, 0.0)
   for list, stratum in strata {
     if counts[list] >= stratum.left or stratum.cost > unspent { continue }
