@@ -7,7 +7,7 @@ import ./core/allocation { Stratum, allocate, least_amount }
 import ./core/conflicts { differing_reports, list_conflicts, no_entry_is_denied, reports_agree }
 import ./core/estimator { WeightedDomain }
 import ./core/findings { summarize }
-import ./core/ledger { Ledger, Money, Row }
+import ./core/ledger { Ledger, Money, Row, keeps_draws }
 import ./core/problem
 import ./core/profiles { Profile, Profiles }
 import ./core/sample { Figure, ListSample, Sample, group_by_domain }
@@ -69,6 +69,19 @@ pub type Survey {
   ledger: Ledger,
   profiles: Profiles,
 }
+  claim @sources.all_distinct(source => source.name)
+  claim every method { keeps_lists(old @sources, @sources) }
+
+  // No entry is drawn twice, and no draw is ever dropped.
+  claim @ledger.rows.all_distinct(row => (row.list, row.entry))
+  claim every method { keeps_draws(old @ledger.rows, @ledger.rows) }
+
+  // An entry that hasn't been drawn can still be.
+  claim every list, source in @sources { source.urn.drawn == @times_drawn(list) }
+
+  // Each draw is of one of its list's entries, at that list's price.
+  claim every row in @ledger.rows { row.list < @sources.size and @sources[row.list].gave(row) }
+
   // A call that's refused changes nothing.
   claim every method {
     if fails { identical(self, old self) }
@@ -79,6 +92,16 @@ type Source { name: Text, cost: Money, urn: Urn }
 spec fn Source.is_untouched_copy_of(self, list: SourceList) -> Bool {
   @name == list.name and @cost == list.cost and @urn.entries == list.entries and @urn.drawn == 0
 }
+
+spec fn keeps_lists(before: [Source], after: [Source]) -> Bool {
+  after.size == before.size and every list, source in before {
+    after[list].name == source.name
+      and after[list].cost == source.cost
+      and is_permutation(after[list].urn.entries, source.urn.entries)
+  }
+}
+
+spec fn Source.gave(self, row: Row) -> Bool { @urn.has_given(row.entry) and row.cost == @cost }
 
 // Whether there's a count for each list, and the list has that many entries left.
 spec fn are_available(sources: [Source], counts: [Int]) -> Bool {
@@ -181,6 +204,17 @@ pub fn Survey.draw(edit self, counts: [Int], random_numbers: [F64]) -> List<Draw
   claim if succeeds { @spent() <= @budget }
   claim if succeeds { @spent() == old @spent() + price_of(old @sources, counts) }
 
+  // The caller is given exactly the new draws, and each list gives as many as were asked for.
+  spec first_id = (old @ledger.rows).size
+  claim if succeeds { @ledger.rows.size == first_id + result.size }
+  claim if succeeds {
+    every at, draw in result { draw.id == first_id + at and @awaits(draw) }
+  }
+
+  claim if succeeds {
+    every list, count in counts { @times_drawn(list) == (old self).times_drawn(list) + count }
+  }
+
   // Every round that's possible and affordable is drawn.
   claim succeeds
     == (are_available(old @sources, counts)
@@ -197,13 +231,11 @@ pub fn Survey.draw(edit self, counts: [Int], random_numbers: [F64]) -> List<Draw
 
   var draws = List<Draw>()
   for list, count in counts {
-    invariant @sources.size == (old @sources).size
-    invariant every at, source in @sources { source.cost == (old @sources)[at].cost }
+    invariant keeps_lists(old @sources, @sources)
     invariant @spent() == old @spent() + price_of(old @sources, counts[..list])
 
     for done in 0..count {
-      invariant @sources.size == (old @sources).size
-      invariant every at, source in @sources { source.cost == (old @sources)[at].cost }
+      invariant keeps_lists(old @sources, @sources)
       invariant @spent()
         == old @spent() + price_of(old @sources, counts[..list]) + done * @sources[list].cost
 
@@ -216,8 +248,19 @@ pub fn Survey.draw(edit self, counts: [Int], random_numbers: [F64]) -> List<Draw
   draws
 }
 
+// Whether this draw was made, and its outcome hasn't been recorded.
+spec fn Survey.awaits(self, draw: Draw) -> Bool {
+  row = @ledger.rows.get(draw.id) else return false
+  row.status is :waiting and draw.list == @sources[row.list].name and draw.entry == row.entry
+}
+
+spec fn Survey.times_drawn(self, list: Int) -> Int { @ledger.rows.count(row => row.list == list) }
+
 // The draws whose outcome hasn't been recorded.
 pub fn Survey.waiting(self) -> List<Draw> {
+  claim every draw in result { @awaits(draw) }
+  claim result.size == @ledger.rows.count(row => row.status is :waiting)
+
   var draws = List<Draw>()
   for id, row in @ledger.rows {
     if row.status is :waiting { draws.push(@draw_with_id(id)) }
@@ -406,8 +449,13 @@ fn Survey.draw_with_id(self, id: Size) -> Draw {
 fn money(amount: Int) -> Money fails Problem { Money.of(amount) else fail :negative_amount(amount) }
 
 fn first_repeat(names: [Text]) -> Text? {
+  claim (result is none) == names.all_distinct(name => name)
+
   var seen = Set<Str>()
-  for name in names {
+  for at, name in names {
+    invariant every other: Text { seen.has(other) == names[..at].has(other) }
+    invariant names[..at].all_distinct(other => other)
+
     if seen.has(name) { return name }
     seen.add(name)
   }

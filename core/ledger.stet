@@ -22,6 +22,16 @@ pub type Ledger { pub readonly rows: List<Row>, pub readonly spent: Int, contact
     if row.member() is some(member) { @contacted.has(member) }
   }
 
+  claim every method { keeps_draws(old @rows, @rows) }
+  claim every method except [add] { @rows.size == (old @rows).size }
+
+// Whether every draw is still there, with no change but to its status.
+pub spec fn keeps_draws(before: [Row], after: [Row]) -> Bool {
+  before.size <= after.size and every id, row in before {
+    after[id].list == row.list and after[id].entry == row.entry and after[id].cost == row.cost
+  }
+}
+
 pub fn Row.member(self) -> Str? {
   match @status {
     :contact(member) | :repeat(member) => member

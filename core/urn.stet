@@ -3,8 +3,15 @@
 // The first `drawn` entries are the sample, in the order that they were drawn.
 pub type Urn { pub readonly entries: List<Text>, pub readonly drawn: Size }
   claim @drawn <= @entries.size
+  claim @entries.all_distinct(entry => entry)
 
-pub fn Urn.new(take entries: List<Text>) -> Urn { Urn { entries, drawn: 0 } }
+pub fn Urn.new(take entries: List<Text>) -> Urn {
+  proved require entries.all_distinct(entry => entry)
+
+  Urn { entries, drawn: 0 }
+}
+
+pub spec fn Urn.has_given(self, entry: Text) -> Bool { @entries[..@drawn].has(entry) }
 
 pub fn Urn.left(self) -> Size { @entries.size - @drawn }
 
@@ -18,6 +25,7 @@ pub fn Urn.draw(edit self, random_number: F64) -> Text {
   claim @drawn == old @drawn + 1
   claim @entries[..@drawn] == (old @entries)[..old @drawn] + [result]
   claim is_permutation(@entries, old @entries)
+  claim not (old self).has_given(result)
 
   offset = (random_number * F64(@left())).to_int(0, @left() - 1)
     else panic("a random number is at least 0 and below 1")

@@ -24,6 +24,21 @@ test "a later round never draws an entry again" (picks: [u8; 4]) {
   expect survey.draw([1, 0], [0.0]) fails :count_out_of_range("a", 0)
 }
 
+test "evenly spread random numbers give each sample exactly once, across lists and rounds" {
+  var samples = Set<List<Text>>()
+  for n in 0..4 * 3 * 3 * 2 {
+    var survey = two_lists()
+    first = survey.draw([1, 1], [spread(n % 4, 4), spread(n / 4 % 3, 3)])
+    second = survey.draw([1, 1], [spread(n / 12 % 3, 3), spread(n / 36, 2)])
+    samples.add((first + second).map(draw => draw.entry))
+  }
+
+  expect samples.size == 4 * 3 * 3 * 2
+}
+
+// The middle of one of several equal parts of [0, 1).
+fn spread(part: Int, parts: Int) -> F64 { (F64(part) + 0.5) / F64(parts) }
+
 test "the budget can be spent to the last unit, and no further" {
   var survey = Survey.new([numbered("a", 4, 10)], 30)
   expect draw_in_order(edit survey, [4]) fails :over_budget(40, 30)
