@@ -9,7 +9,7 @@ import ./core/estimator { WeightedDomain }
 import ./core/findings { summarize }
 import ./core/ledger { Ledger, Money, Row, keeps_draws }
 import ./core/problem
-import ./core/profiles { Profile, Profiles }
+import ./core/profiles { Profile, Profiles, keeps_others }
 import ./core/sample { Figure, ListSample, Sample, group_by_domain }
 import ./core/shares { Shares }
 import ./core/urn { Urn, is_random_number }
@@ -81,6 +81,10 @@ pub type Survey {
 
   // Each draw is of one of its list's entries, at that list's price.
   claim every row in @ledger.rows { row.list < @sources.size and @sources[row.list].gave(row) }
+
+  // Every member that was reached has a report, and nobody else has.
+  claim every member: Text { @profiles.has(member) == @ledger.has_reached(member) }
+  claim every _, versions in @profiles { versions.size > 0 }
 
   // A call that's refused changes nothing.
   claim every method {
@@ -215,6 +219,8 @@ pub fn Survey.draw(edit self, counts: [Int], random_numbers: [F64]) -> List<Draw
     every list, count in counts { @times_drawn(list) == (old self).times_drawn(list) + count }
   }
 
+  claim identical(@profiles, old @profiles) and (old @ledger.rows).is_prefix_of(@ledger.rows)
+
   // Every round that's possible and affordable is drawn.
   claim succeeds
     == (are_available(old @sources, counts)
@@ -276,9 +282,30 @@ pub fn Survey.record(edit self, id: Int, outcome: Outcome) fails Problem {
     @spent() == old @spent() - if is_repeat { @ledger.rows[id].cost } else { 0 }
   }
 
-  claim if succeeds and outcome is :answered(_) | :same_as(_) {
-    outcome.is_member_of(@ledger.rows[id])
+  claim if succeeds {
+    match outcome {
+      :answered(_) | :same_as(_) => outcome.is_member_of(@ledger.rows[id])
+      :ineligible => @ledger.rows[id].status is :ineligible
+      :no_answer => @ledger.rows[id].status is :no_answer
+    }
   }
+
+  claim every other, row in old @ledger.rows { other == id or @ledger.rows[other] == row }
+
+  // A report is stored as it was given, and doesn't displace any other.
+  claim if succeeds and outcome is :answered(report) {
+    @profiles[report.member].any(profile => @is_stored_as(report, profile))
+      and ((old @profiles).get(report.member) else []).is_prefix_of(@profiles[report.member])
+      and keeps_others(old @profiles, @profiles, report.member)
+  } else {
+    identical(@profiles, old @profiles)
+  }
+
+  // Every sensible outcome of a waiting draw is accepted.
+  claim succeeds
+    == (0 <= id < (old @ledger.rows).size
+      and (old @ledger.rows)[id].status is :waiting
+      and (old self).can_record(outcome))
 
   if not (0 <= id < @ledger.rows.size) { fail :unknown_draw(id) }
   if @ledger.rows[id].status is not :waiting { fail :already_recorded(id) }
@@ -295,6 +322,28 @@ pub fn Survey.record(edit self, id: Int, outcome: Outcome) fails Problem {
     }
     :ineligible => @ledger.mark_ineligible(id)
     :no_answer => @ledger.mark_no_answer(id)
+  }
+}
+
+spec fn Survey.can_record(self, outcome: Outcome) -> Bool {
+  match outcome {
+    :answered(report) => @is_well_formed(report)
+    :same_as(member) => @ledger.has_reached(member)
+    :ineligible | :no_answer => true
+  }
+}
+
+spec fn Survey.is_well_formed(self, report: Report) -> Bool {
+  not report.member.is_blank()
+    and report.values.size == @measures.size
+    and report.values.all(value => value.is_finite())
+    and report.lists.all(name => @sources.any(source => source.name == name))
+}
+
+// Whether the profile has the report's values, and names each list as often as the report does.
+spec fn Survey.is_stored_as(self, report: Report, profile: Profile) -> Bool {
+  profile.values == report.values and every list, source in @sources {
+    profile.lists.count(named => named == list) == report.lists.count(name => name == source.name)
   }
 }
 
@@ -331,6 +380,14 @@ pub fn Survey.reports(self, member: Str) -> List<Report> {
 // Replaces a member's reports with the one that you've decided is right. If that still contradicts
 // the draws, the member is still flagged.
 pub fn Survey.settle(edit self, report: Report) fails Problem {
+  claim succeeds == (@ledger.has_reached(report.member) and @is_well_formed(report))
+  claim if succeeds {
+    @profiles[report.member] is [profile] and @is_stored_as(report, profile)
+  }
+
+  claim keeps_others(old @profiles, @profiles, report.member)
+  claim identical(@ledger, old @ledger)
+
   if not @profiles.has(report.member) { fail :unknown_member(report.member) }
   @profiles[report.member] = [@profile_from(report)]
 }
@@ -338,6 +395,21 @@ pub fn Survey.settle(edit self, report: Report) fails Problem {
 // Undoes `record`, as when an answer comes late or two members were taken for one. If the draw
 // reached a member, its reports are dropped, and all of its draws wait to be recorded again.
 pub fn Survey.reopen(edit self, id: Int) fails Problem {
+  claim succeeds == (0 <= id < @ledger.rows.size)
+  claim if succeeds { @ledger.rows[id].status is :waiting }
+
+  // No other member's draws or reports are touched.
+  claim every other, row in old @ledger.rows {
+    is_same_member = row.member() is some(member) and (old @ledger.rows).get(id)?.member() == member
+    @ledger.rows[other].status == if other == id or is_same_member { :waiting } else { row.status }
+  }
+
+  claim if succeeds and (old @ledger.rows)[id].member() is some(member) {
+    not @ledger.has_reached(member) and keeps_others(old @profiles, @profiles, member)
+  } else {
+    identical(@profiles, old @profiles)
+  }
+
   if not (0 <= id < @ledger.rows.size) { fail :unknown_draw(id) }
 
   if @ledger.rows[id].member() is some(member) {
@@ -404,6 +476,9 @@ fn Survey.finished_sample(self) -> Sample fails Problem {
 fn Survey.names_of(self, lists: [Size]) -> List<Text> { lists.map(list => @sources[list].name) }
 
 fn Survey.profile_from(self, report: Report) -> Profile fails Problem {
+  claim succeeds == @is_well_formed(report)
+  claim if succeeds { @is_stored_as(report, result) }
+
   // Otherwise all the members whose identity was left out would be taken for one.
   if report.member.is_blank() { fail :blank_member }
   if report.values.size != @measures.size { fail :wrong_number_of_values(@measures.size) }

@@ -46,6 +46,10 @@ spec fn Row.is_contact_with(self, member: Text) -> Bool {
   @status is :contact(reached) and reached == member
 }
 
+pub spec fn Ledger.has_reached(self, member: Text) -> Bool {
+  @rows.any(row => row.member() == member)
+}
+
 pub fn Ledger.new() -> Ledger { Ledger { rows: [], spent: 0, contacted: Set() } }
 
 // Charges for a new draw, and returns its id.
