@@ -4,7 +4,9 @@
 pub module
 
 import ./core/allocation { Stratum, allocate, least_amount }
-import ./core/conflicts { differing_reports, list_conflicts, no_entry_is_denied, reports_agree }
+import ./core/conflicts {
+  differing_reports, has_room, list_conflicts, no_entry_is_denied, reports_agree,
+}
 import ./core/estimator { WeightedDomain }
 import ./core/findings { summarize }
 import ./core/ledger { Ledger, Money, Row, keeps_draws }
@@ -347,19 +349,25 @@ spec fn Survey.is_stored_as(self, report: Report, profile: Profile) -> Bool {
   }
 }
 
+// Whether all of the reports could be true.
+spec fn Survey.is_consistent(self) -> Bool {
+  reports_agree(@profiles) and every list in 0..@sources.size { @fits_reports(list) }
+}
+
+spec fn Survey.fits_reports(self, list: Int) -> Bool {
+  source = @sources.get(list) else return false
+  no_entry_is_denied(list, @ledger.rows, @profiles)
+    and has_room(list, source.urn.entries.size, @ledger.rows, @profiles)
+}
+
 // The contradictions that have to be settled before there can be totals.
 pub fn Survey.conflicts(self) -> List<Conflict> {
-  claim if result.is_empty() { reports_agree(@profiles) }
-  claim if result.is_empty() {
-    every list in 0..@sources.size { no_entry_is_denied(list, @ledger.rows, @profiles) }
-  }
+  claim result.is_empty() == @is_consistent()
 
   var found = differing_reports(@profiles)
   for list, source in @sources {
-    invariant if found.is_empty() { reports_agree(@profiles) }
-    invariant if found.is_empty() {
-      every earlier in 0..list { no_entry_is_denied(earlier, @ledger.rows, @profiles) }
-    }
+    invariant found.is_empty()
+      == (reports_agree(@profiles) and every earlier in 0..list { @fits_reports(earlier) })
 
     found += list_conflicts(list, source.name, source.urn.entries.size, @ledger.rows, @profiles)
   }
@@ -420,16 +428,26 @@ pub fn Survey.reopen(edit self, id: Int) fails Problem {
   }
 }
 
+// Whether every draw is recorded, no reports conflict, and each list with entries has an answer.
+spec fn Survey.is_finished(self) -> Bool {
+  @ledger.rows.all(row => row.status is not :waiting)
+    and @is_consistent()
+    and every list, source in @sources {
+      source.urn.entries.is_empty()
+        or @ledger.rows.any(row => row.list == list and row.status is not :no_answer)
+    }
+}
+
 // Combines the findings. Every draw has to be recorded first, and every conflict settled.
 pub fn Survey.estimate(self, weighting: Weighting) -> Findings fails Problem {
   claim if succeeds { @conflicts().is_empty() }
 
-  // No total rests on a missing report, on one of two that disagree, or on one that denies an entry
-  // that led to it.
-  claim if succeeds { @ledger.rows.all(row => row.status is not :waiting) }
-  claim if succeeds { reports_agree(@profiles) }
-  claim if succeeds {
-    every list in 0..@sources.size { no_entry_is_denied(list, @ledger.rows, @profiles) }
+  // No total rests on a missing report, or on reports that can't all be true.
+  claim if succeeds { @is_finished() }
+
+  // Nothing else stands in the way of totals, but a mistaken measure or an overflow.
+  claim if @is_finished() {
+    succeeds or fails :unknown_measure(_) or fails :values_too_large(_)
   }
 
   finished = @finished_sample()
@@ -456,6 +474,8 @@ fn Survey.figure_named(self, measure: Str) -> Figure fails Problem {
 }
 
 fn Survey.finished_sample(self) -> Sample fails Problem {
+  claim succeeds == @is_finished()
+
   unsettled = @conflicts()
   if not unsettled.is_empty() { fail :unsettled(unsettled) }
   waiting = @ledger.rows.count(row => row.status is :waiting)

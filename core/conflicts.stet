@@ -2,7 +2,7 @@
 // each time, so the only way to clear one is to remove its cause.
 
 import ./ledger { Row }
-import ./profiles { Profiles }
+import ./profiles { Profile, Profiles }
 
 pub type Conflict =
   // The member's reports disagree about its lists or its values.
@@ -31,7 +31,7 @@ pub fn Conflict.members(self) -> List<Text> {
 }
 
 pub fn differing_reports(profiles: Profiles) -> List<Conflict> {
-  claim if result.is_empty() { reports_agree(profiles) }
+  claim result.is_empty() == reports_agree(profiles)
 
   var conflicts = List<Conflict>()
   for member, versions in profiles {
@@ -50,11 +50,21 @@ pub fn list_conflicts(
   rows: [Row],
   profiles: Profiles,
 ) -> List<Conflict> {
-  claim if result.is_empty() { no_entry_is_denied(list, rows, profiles) }
+  claim result.is_empty()
+    == (no_entry_is_denied(list, rows, profiles) and has_room(list, size, rows, profiles))
 
   times_drawn = count_draws(list, rows)
   var conflicts = List<Conflict>(), claimants = List<Text>(), unmatched_claims = 0
+  spec all = profiles.entry_list()
   for member, versions in profiles {
+    invariant conflicts.is_empty() == every other, reports in profiles {
+      _rest.has(other) or owns_its_draws(other, reports, list, rows)
+    }
+
+    invariant unmatched_claims == all[..all.size - _rest.size()].sum(
+      entry => undrawn_entries(entry.key, entry.value, list, rows)
+    )
+
     [profile] = versions else continue
     claimed = profile.entries_in(list)
     drawn = times_drawn.get(member) else 0
@@ -90,9 +100,23 @@ pub spec fn reports_agree(profiles: Profiles) -> Bool {
 }
 
 pub spec fn no_entry_is_denied(list: Int, rows: [Row], profiles: Profiles) -> Bool {
-  every member, versions in profiles {
-    if versions is [profile] {
-      profile.lists.count(named => named == list) >= draws_of(member, list, rows)
-    }
-  }
+  every member, versions in profiles { owns_its_draws(member, versions, list, rows) }
+}
+
+spec fn owns_its_draws(member: Text, versions: [Profile], list: Int, rows: [Row]) -> Bool {
+  [profile] = versions else return true
+  profile.lists.count(named => named == list) >= draws_of(member, list, rows)
+}
+
+// Whether the list's unidentified entries are enough for those that members claim, beyond the ones
+// that led to them.
+pub spec fn has_room(list: Int, size: Int, rows: [Row], profiles: Profiles) -> Bool {
+  identified = rows.count(row => row.list == list and row.status is not :waiting | :no_answer)
+  claimed = profiles.entry_list().sum(entry => undrawn_entries(entry.key, entry.value, list, rows))
+  identified + claimed <= size
+}
+
+spec fn undrawn_entries(member: Text, versions: [Profile], list: Int, rows: [Row]) -> Int {
+  [profile] = versions else return 0
+  max(profile.lists.count(named => named == list) - draws_of(member, list, rows), 0)
 }
