@@ -8,7 +8,7 @@ import ./core/conflicts {
   differing_reports, has_room, list_conflicts, no_entry_is_denied, reports_agree,
 }
 import ./core/estimator { WeightedDomain }
-import ./core/findings { summarize }
+import ./core/findings { reports_true_shares, summarize }
 import ./core/ledger { Ledger, Money, Row, keeps_draws }
 import ./core/problem
 import ./core/profiles { Profile, Profiles, keeps_others }
@@ -71,6 +71,7 @@ pub type Survey {
   ledger: Ledger,
   profiles: Profiles,
 }
+  claim @measures.all_distinct(measure => measure)
   claim @sources.all_distinct(source => source.name)
   claim every method { keeps_lists(old @sources, @sources) }
 
@@ -450,14 +451,25 @@ pub fn Survey.estimate(self, weighting: Weighting) -> Findings fails Problem {
     succeeds or fails :unknown_measure(_) or fails :values_too_large(_)
   }
 
+  // The shares that are reported are the ones that the totals were weighted by.
+  claim if succeeds {
+    sample = @finished_sample()
+    names = @sources.map(source => source.name)
+    reports_true_shares(result, @weigh(sample, weighting), sample.lists, names, @measures)
+  }
+
   finished = @finished_sample()
+  weighted = @weigh(finished, weighting)
+  summarize(@sources.map(source => source.name), @measures, finished.lists, weighted)
+}
+
+fn Survey.weigh(self, finished: Sample, weighting: Weighting) -> List<WeightedDomain>
+    fails Problem {
   chosen = @shares_for(finished, weighting)
-  weighted = List.filled_by(chosen.size, at => WeightedDomain {
+  List.filled_by(chosen.size, at => WeightedDomain {
     domain: finished.domains[at],
     shares: chosen[at],
   })
-
-  summarize(@sources.map(source => source.name), @measures, finished.lists, weighted)
 }
 
 fn Survey.shares_for(self, finished: Sample, weighting: Weighting) -> List<Shares> fails Problem {

@@ -2,8 +2,9 @@
 // estimates are added up. The lists are sampled independently, so their variances add up too.
 
 import math
+import ./profiles { Profile }
 import ./sample { Domain, Figure, ListSample }
-import ./shares { Shares }
+import ./shares { Share, Shares }
 
 // There's no standard error while some list has just one answer to stand for several entries.
 pub data Estimate { value: F64, standard_error: F64? }
@@ -11,19 +12,75 @@ pub data Estimate { value: F64, standard_error: F64? }
 pub data WeightedDomain { domain: Domain, shares: Shares }
   where shares.parts.size == domain.lists.size
 
+// What each of a list's answers from this domain counts for: the list's share of the member's
+// value.
+spec fn WeightedDomain.terms(self, list: Int, figure: Figure) -> [F64] {
+  range_list(0, @domain.lists.size).flat_map(slot => @slot_terms(slot, list, figure))
+}
+
+spec fn WeightedDomain.slot_terms(self, slot: Int, list: Int, figure: Figure) -> [F64] {
+  if @domain.lists.get(slot) != list { return [] }
+  (@domain.reached.get(slot) else []).map(
+    profile => term(@shares.parts[slot], profile, list, figure)
+  )
+}
+
+spec fn term(share: Share, profile: Profile, list: Int, figure: Figure) -> F64 {
+  value = if figure is :measure(at) { profile.values.get(at) else 0.0 } else { 1.0 }
+  F64(share) * value / F64(profile.lists.count(named => named == list))
+}
+
 // Estimates a figure's total over some of the domains.
 pub fn estimate_total(lists: [ListSample], domains: [WeightedDomain], figure: Figure) -> Estimate {
+  spec by_list =
+    range_list(0, lists.size).map(list => domains.flat_map(each => each.terms(list, figure)))
+  claim identical(result, expand(lists, by_list))
+
   var terms = lists.map(_ => List<F64>())
-  for weighted in domains {
-    for slot, list in weighted.domain.lists {
-      share = F64(weighted.shares.parts[slot])
-      for profile in weighted.domain.reached[slot] {
-        // A member's value is spread over its entries in a list, since each could have been drawn.
-        terms[list].push(share * figure.value_in(profile) / F64(profile.entries_in(list)))
-      }
+  for at, weighted in domains {
+    invariant terms.size == lists.size
+    invariant every list, found in terms {
+      identical(found[..], domains[..at].flat_map(done => done.terms(list, figure)))
     }
+
+    weighted.add_terms(figure, edit terms)
   }
 
+  prove identical(terms[..], by_list)
+  expand(lists, terms)
+}
+
+fn WeightedDomain.add_terms(self, figure: Figure, edit terms: [List<F64>]) {
+  claim every list, found in terms {
+    identical(found[..], (old terms)[list] + @terms(list, figure))
+  }
+
+  for slot, list in @domain.lists {
+    invariant every other, found in terms {
+      identical(
+        found[..],
+        (old terms)[other] + range_list(0, slot).flat_map(done => @slot_terms(done, other, figure)),
+      )
+    }
+
+    share = F64(@shares.parts[slot])
+    spec before = terms
+    for at, profile in @domain.reached[slot] {
+      invariant every other, found in terms {
+        identical(
+          found[..],
+          before[other] + if other == list { @slot_terms(slot, list, figure)[..at] } else { [] },
+        )
+      }
+
+      // A member's value is spread over its entries in a list, since each could have been drawn.
+      terms[list].push(share * figure.value_in(profile) / F64(profile.entries_in(list)))
+    }
+  }
+}
+
+// Scales each list's terms up from its answers to all of its entries, and adds the lists together.
+fn expand(lists: [ListSample], terms: [List<F64>]) -> Estimate {
   var value = 0.0, variance: F64? = 0.0
   for at, list in lists {
     value += list.expansion() * math.sum(terms[at])

@@ -33,15 +33,64 @@ pub type Overlap {
 
 pub Overlap is Equal
 
+// Whether the shares that each overlap reports are the ones that weighted both its own totals and
+// the grand total.
+pub spec fn reports_true_shares(
+  findings: Findings,
+  domains: [WeightedDomain],
+  lists: [ListSample],
+  list_names: [Text],
+  measures: [Text],
+) -> Bool {
+  findings.total.come_from(domains, lists, measures)
+    and are_overlaps_of(findings.overlaps, domains, lists, list_names, measures)
+}
+
+spec fn are_overlaps_of(
+  overlaps: [Overlap],
+  domains: [WeightedDomain],
+  lists: [ListSample],
+  list_names: [Text],
+  measures: [Text],
+) -> Bool {
+  shared = domains.filter(weighted => weighted.domain.lists.size != 1)
+  overlaps.size == shared.size and every at, overlap in overlaps {
+    overlap.shares == shared[at].shares.parts
+      and overlap.lists == shared[at].domain.lists.map(list => list_names.get(list) else "")
+      and overlap.totals.come_from([shared[at]], lists, measures)
+  }
+}
+
+// Whether each figure is the estimate for these domains, with their shares.
+spec fn Totals.come_from(
+  self,
+  domains: [WeightedDomain],
+  lists: [ListSample],
+  measures: [Text],
+) -> Bool {
+  identical(@members, estimate_total(lists, domains, :members)) and every at, measure in measures {
+    @measures.get(measure) is some(estimate)
+      and identical(estimate, estimate_total(lists, domains, :measure(at)))
+  }
+}
+
 pub fn summarize(
   list_names: [Text],
   measures: [Text],
   lists: [ListSample],
   domains: [WeightedDomain],
 ) -> Findings fails Problem {
+  proved require measures.all_distinct(measure => measure)
+  claim succeeds or fails :values_too_large(_)
+  claim if succeeds {
+    reports_true_shares(result, domains, lists, list_names, measures)
+  }
+
   var only_in = Map<Text, Totals>(), overlaps = List<Overlap>()
   for name in list_names { only_in[name] = totals_over([], lists, measures) }
   for at, weighted in domains {
+    invariant are_overlaps_of(overlaps, domains[..at], lists, list_names, measures)
+
     totals = totals_over(domains[at..at + 1], lists, measures)
     names = weighted.domain.lists.map(list => list_names[list])
     if names is [name] {
@@ -56,6 +105,10 @@ pub fn summarize(
 
 fn totals_over(domains: [WeightedDomain], lists: [ListSample], measures: [Text]) -> Totals
     fails Problem {
+  proved require measures.all_distinct(measure => measure)
+  claim succeeds or fails :values_too_large(_)
+  claim if succeeds { result.come_from(domains, lists, measures) }
+
   var estimates = Map<Text, Estimate>()
   for at, measure in measures {
     estimate = estimate_total(lists, domains, :measure(at))
