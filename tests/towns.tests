@@ -1,5 +1,5 @@
 // Made-up populations, whose true totals are known.
-import multiframe { SourceList, Survey }
+import multiframe { Draw, Outcome, SourceList, Survey }
 import ./helpers { answer }
 
 // `lists` has a letter for each of the club's entries, as in "ab". One with no people has closed.
@@ -22,11 +22,15 @@ pub fn new_survey(clubs: [Club], letters: Str, budget: Int) -> Survey {
 // Draws, and has every club answer truthfully.
 pub fn run_round(edit survey: Survey, clubs: [Club], counts: [Int], random_numbers: [F64]) {
   for draw in survey.draw(counts, random_numbers) {
-    at = draw.entry.cut(' ').0.to_int() else panic("an entry starts with a number")
-    lists = clubs[at].lists.char_list().map(letter => "{letter}")
-    survey.record(draw.id, match clubs[at].people {
-      some(people) => answer("club {at}", lists, [people])
-      none => :ineligible
-    })
+    survey.record(draw.id, truthful_outcome(clubs, club_at(draw)))
   }
+}
+
+pub fn club_at(draw: Draw) -> Size {
+  Size(draw.entry.cut(' ').0.to_int() else panic("an entry starts with a number"))
+}
+
+pub fn truthful_outcome(clubs: [Club], at: Size) -> Outcome {
+  people = clubs[at].people else return :ineligible
+  answer("club {at}", clubs[at].lists.char_list().map(letter => "{letter}"), [people])
 }

@@ -1,0 +1,114 @@
+// Works out every figure again, from the answers and the shares that were reported, and nothing
+// else.
+import multiframe { Estimate, Findings, Totals, Weighting }
+import ./helpers { is_near }
+import ./towns { Club, club_at, new_survey, truthful_outcome }
+
+const names: List<Text> = ["a", "b", "c"]
+
+type Times = Int where 0 <= it <= 2
+data Listing { entries: [Times; 3], people: i8? }
+
+// One answer, with the club's position.
+data Answer { list: Text, at: Size, club: Club }
+
+// The lists that have a club, each named once.
+fn domain_of(club: Club) -> List<Text> { names.filter(name => club.lists.contains(name)) }
+
+fn reported_share(findings: Findings, domain: [Text], list: Text) -> F64 {
+  if domain.size == 1 { return 1.0 }
+  overlap = findings.overlaps.first_where(found => found.lists == domain)
+    else panic("an overlap that was seen is reported")
+  F64(overlap.shares[domain.find(list) else panic("a club is in the list that led to it")])
+}
+
+// The textbook estimate from independent simple random samples, as (total, variance).
+fn by_hand(clubs: [Club], answers: [Answer], worth: fn(Answer) -> F64) -> (F64, F64) {
+  var total = 0.0, variance = 0.0
+  for name in names {
+    terms = answers.filter(each => each.list == name).map(each => worth(each))
+    size = F64(clubs.sum(club => club.lists.count(name)))
+    n = F64(terms.size)
+    mean = terms.sum() / n
+    total += size * mean
+    variance += size * size * (1.0 - n / size) * terms.sum(term => (term - mean).powi(2))
+      / (n - 1.0) / n
+  }
+
+  (total, variance)
+}
+
+fn expect_estimate(estimate: Estimate, expected: (F64, F64)) {
+  expect is_near(estimate.value, expected.0)
+  expect estimate.standard_error is some(error) and is_near(error * error, expected.1)
+}
+
+// Checks the totals for the clubs in one domain, or in all of them if `domain` is empty.
+fn expect_totals(
+  totals: Totals,
+  domain: [Text],
+  findings: Findings,
+  clubs: [Club],
+  answers: [Answer],
+) {
+  expect totals.seen
+    == Set.of(answers.filter(each => is_counted(each, domain)).map(each => each.at)).size
+  expect_estimate(totals.members, by_hand(clubs, answers, each => weight(each, domain, findings)))
+  expect_estimate(
+    totals.measures["people"],
+    by_hand(clubs, answers, each => weight(each, domain, findings) * (each.club.people else 0.0)),
+  )
+}
+
+fn is_counted(each: Answer, domain: [Text]) -> Bool {
+  each.club.people is not none and (domain.is_empty() or domain_of(each.club) == domain)
+}
+
+fn weight(each: Answer, domain: [Text], findings: Findings) -> F64 {
+  if not is_counted(each, domain) { return 0.0 }
+  reported_share(findings, domain_of(each.club), each.list) / F64(each.club.lists.count(each.list))
+}
+
+type Pick = Int where 0 <= it < 16
+
+test "every figure follows from the answers and the shares that were reported" (
+  listings: [Listing; 12],
+  picks: [Pick; 72],
+  efforts: [Pick; 3],
+  is_silent: [Bool; 72],
+) {
+  // Four more clubs make sure that each list can give two answers.
+  clubs = listings[..].map(it => Club {
+    lists: "a".repeat(it.entries[0]) + "b".repeat(it.entries[1]) + "c".repeat(it.entries[2]),
+    people: it.people.map(people => F64(people)),
+  }) + ["abc", "ab", "bc", "ac"].map(lists => Club { lists, people: 9.0 })[..]
+
+  counts = List.filled_by(
+    3,
+    list => min(2 + efforts[list], clubs.sum(club => club.lists.count(names[list]))),
+  )
+  var survey = new_survey(clubs, "abc", counts.sum()), answers = List<Answer>()
+  for draw in survey.draw(counts, picks[..].map(pick => F64(pick) / 16.0)) {
+    if is_silent[draw.id] and answers.count(each => each.list == draw.list) >= 2 {
+      survey.record(draw.id, :no_answer)
+    } else {
+      at = club_at(draw)
+      survey.record(draw.id, truthful_outcome(clubs, at))
+      answers.push(Answer { list: draw.list, at, club: clubs[at] })
+    }
+  }
+
+  for weighting in [Weighting.even, :by_sampling_rate, :best_for_count, :best_for("people")] {
+    findings = survey.estimate(weighting)
+    expect_totals(findings.total, [], findings, clubs, answers)
+    for name in names {
+      expect_totals(findings.only_in[name], [name], findings, clubs, answers)
+    }
+
+    for overlap in findings.overlaps {
+      expect overlap.totals.seen > 0
+      expect findings.overlaps.count(other => other.lists == overlap.lists) == 1
+      expect_totals(overlap.totals, overlap.lists, findings, clubs, answers)
+    }
+  }
+}
