@@ -122,8 +122,13 @@ fn VarianceModel.smooth(edit self, samples: [ListSample]) {
     if sample.is_census() { continue }
     edit list = @lists[at]
     imagined = smoothing_draws * (sample.expansion() - 1.0)
-    list.total += imagined * totals[at] / list.entries
-    list.imagined_squares = imagined * squares[at] / list.entries
+
+    // There are no values to copy if the list's share of each of its answers was rounded to 0.
+    if list.entries > 0.0 {
+      list.total += imagined * totals[at] / list.entries
+      list.imagined_squares = imagined * squares[at] / list.entries
+    }
+
     list.entries += imagined
   }
 }

@@ -69,3 +69,18 @@ test "planning from findings needs finished fieldwork and a known measure" {
   _ = draw_in_order(edit survey, [1, 0])
   expect survey.plan_from_findings(10) fails :draws_waiting(1)
 }
+
+test "a list whose only answer has no weight doesn't spoil the plan for the others" {
+  lists = [numbered("a", 5000, 1), numbered("b", 1000, 1), numbered("c", 5000, 1)]
+  var survey = Survey.new(lists, 2000)
+
+  // b is so nearly a census that a's share of their overlap rounds to 0.
+  for draw in draw_in_order(edit survey, [1, 999, 10]) {
+    survey.record(draw.id, answer(draw.entry, if draw.id == 0 { ["a", "b"] } else { [draw.list] }))
+  }
+
+  expect survey.estimate(:best_for_count).overlaps[0].shares == [0, 1]
+
+  // Nothing varies among the answers, so there's no reason to change the plan.
+  expect survey.plan_from_findings(200) == survey.plan(200)
+}
