@@ -12,7 +12,7 @@
 3. Contradictory reports are flagged, and I get no totals until they're settled.
 4. No draw takes me over my budget.
 5. Every entry of a list has the same chance of being drawn, and none is drawn twice.
-6. The total that I tune the shares for is steadier than it would be with each overlap split evenly.
+6. Over many surveys, the total that I tune the shares for is steadier than with an even split where that split is poor, and only a little less steady where it's good. No single survey is sure to come out closer.
 
 ## Other rules
 - A plan gives every list one draw before any gets a second, and a second before any gets more. It's refused if the amount can't cover the first ones.

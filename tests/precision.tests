@@ -1,9 +1,7 @@
 // Repeats a survey of one town many times, and measures how far its totals fall from the truth.
 import multiframe { Weighting }
 import random
-import ./towns { Club, new_survey, run_round }
-
-const repeats = 300
+import ./towns { Club, repeat_survey, town_by_chance }
 
 // Larger clubs are in more lists.
 fn town() -> List<Club> {
@@ -18,23 +16,16 @@ fn town() -> List<Club> {
 }
 
 // For each weighting, the relative error of each survey's count and of its total of people.
-fn errors_by_weighting(plan: [Int], weightings: [Weighting]) -> List<List<(F64, F64)>> {
-  clubs = town()
+fn errors_by_weighting(
+  clubs: [Club],
+  plan: [Int],
+  weightings: [Weighting],
+  repeats: Int,
+) -> List<List<(F64, F64)>> {
   people = clubs.filter_map(club => club.people).sum()
-  fresh = new_survey(clubs, "abc", plan.sum())
-  var rng = random.new(2), errors = weightings.map(_ => List<(F64, F64)>())
-  for _ in 0..repeats {
-    var survey = copy fresh
-    run_round(edit survey, clubs, plan, List.filled_by(plan.sum(), _ => rng.float()))
-    for at, weighting in weightings {
-      total = survey.estimate(weighting).total
-      errors[at].push(
-        (total.members.value / F64(clubs.size) - 1.0, total.measures["people"].value / people - 1.0)
-      )
-    }
-  }
-
-  errors
+  repeat_survey(clubs, plan, weightings, repeats).map(all => all.map(total => {
+    (total.members.value / F64(clubs.size) - 1.0, total.measures["people"].value / people - 1.0)
+  }))
 }
 
 fn mean(errors: [F64]) -> F64 { errors.sum() / F64(errors.size) }
@@ -45,10 +36,52 @@ test "shares that are tuned for a figure beat an even split, and add little bias
 
   // With the first plan, an even split is already close to the best for the total of people.
   (plan, people_ratio) = each(([10, 40, 10], 0.95), ([60, 15, 15], 0.8))
-  errors = errors_by_weighting(plan, [:even, :best_for_count, :best_for("people")])
+  errors = errors_by_weighting(town(), plan, [:even, :best_for_count, :best_for("people")], 300)
   counts = errors.map(all => all.map(error => error.0))
   people = errors.map(all => all.map(error => error.1))
   expect mean_square(counts[1]) < 0.8 * mean_square(counts[0])
   expect mean_square(people[2]) < people_ratio * mean_square(people[0])
   expect mean(counts[1]).abs() < 0.02 and mean(people[2]).abs() < 0.02
+}
+
+// The root mean square error with tuned shares, as a multiple of an even split's on the same
+// samples. The first is for the count, and the second for the total of people.
+fn error_ratios(chances: [F64], plan: [Int]) -> (F64, F64) {
+  weightings = [Weighting.even, :best_for_count, :best_for("people")]
+  errors = errors_by_weighting(town_by_chance(chances, 1), plan, weightings, 2000)
+  counts = errors.map(all => mean_square(all.map(error => error.0)))
+  people = errors.map(all => mean_square(all.map(error => error.1)))
+  ((counts[1] / counts[0]).sqrt(), (people[2] / people[0]).sqrt())
+}
+
+test "tuning gains much where an even split is poor" {
+  set_time_limit(120s)
+
+  // One list is sampled far more thoroughly than the others.
+  expect error_ratios([0.65, 0.45, 0.25], [20, 100, 20]).0 < 0.7
+
+  // No shares can steady the clubs that only the thin sample reaches. Over all such towns, theory
+  // puts the best ratios for people near 0.9 and 0.6.
+  expect error_ratios([0.9, 0.9], [10, 100]).1 < 0.9
+  expect error_ratios([0.99, 0.99], [10, 100]).1 < 0.8
+
+  // One list has nearly everyone, so its size all but gives the count.
+  expect error_ratios([0.97, 0.3], [30, 60]).0 < 0.2
+}
+
+test "tuning loses little where an even split is good" {
+  set_time_limit(120s)
+
+  // Where the lists are alike, nothing beats an even split, and tuning can only follow noise.
+  (chances, plan, most) = each<(List<F64>, List<Int>, F64)>(
+    ([0.65, 0.45, 0.25], [130, 60, 20], 1.03),
+    ([0.5, 0.5], [30, 30], 1.05),
+    ([0.5, 0.5, 0.5], [20, 20, 20], 1.05),
+    ([0.3, 0.3, 0.3, 0.3, 0.3], [10, 10, 10, 10, 10], 1.05),
+    ([0.5, 0.5], [5, 5], 1.1),
+    ([0.5, 0.5, 0.5], [2, 2, 2], 1.1),
+  )
+
+  (count, people) = error_ratios(chances, plan)
+  expect count < most and people < most
 }

@@ -1,9 +1,28 @@
 // Made-up populations, whose true totals are known.
-import multiframe { Draw, Outcome, SourceList, Survey }
+import multiframe { Draw, Outcome, SourceList, Survey, Totals, Weighting }
+import random
 import ./helpers { answer }
 
 // `lists` has a letter for each of the club's entries, as in "ab". One with no people has closed.
 pub data Club { lists: Text, people: F64? }
+
+// Starts with 700 clubs, and keeps those that some list has. The lists a, b and so on take each
+// club independently, with these chances.
+pub fn town_by_chance(chances: [F64], seed: u64) -> List<Club> {
+  var rng = random.new(seed), clubs = List<Club>()
+  for _ in 0..700 {
+    var lists = ""
+    for at, chance in chances {
+      if rng.chance(chance) { lists.push('a' + u8(at)) }
+    }
+
+    if lists != "" {
+      clubs.push(Club { lists, people: 30.0 * (0.6 * rng.normal()).exp() })
+    }
+  }
+
+  clubs
+}
 
 // Each list is named by a letter, and each entry starts with its club's position.
 pub fn new_survey(clubs: [Club], letters: Str, budget: Int) -> Survey {
@@ -24,6 +43,24 @@ pub fn run_round(edit survey: Survey, clubs: [Club], counts: [Int], random_numbe
   for draw in survey.draw(counts, random_numbers) {
     survey.record(draw.id, truthful_outcome(clubs, club_at(draw)))
   }
+}
+
+// Surveys one town again and again. For each weighting, returns every survey's totals.
+pub fn repeat_survey(
+  clubs: [Club],
+  plan: [Int],
+  weightings: [Weighting],
+  repeats: Int,
+) -> List<List<Totals>> {
+  fresh = new_survey(clubs, "abcde".first_bytes(plan.size), plan.sum())
+  var rng = random.new(2), totals = weightings.map(_ => List<Totals>())
+  for _ in 0..repeats {
+    var survey = copy fresh
+    run_round(edit survey, clubs, plan, List.filled_by(plan.sum(), _ => rng.float()))
+    for at, weighting in weightings { totals[at].push(survey.estimate(weighting).total) }
+  }
+
+  totals
 }
 
 pub fn club_at(draw: Draw) -> Size {
