@@ -16,7 +16,7 @@
 6. Over many surveys, the total that I tune the shares for is steadier than with an even split where that split is poor, and only a little less steady where it's good. No single survey is sure to come out closer.
 
 ## Other rules
-- A plan gives every list one draw before any gets a second, and a second before any gets more. It's refused if the amount can't cover the first ones.
+- A plan gives every list one draw before any gets a second, and a second, if the money left can buy it, before any gets more. It's refused if the amount can't cover the first ones.
 - A plan draws a free list whole, and keeps the money that can't buy another draw.
 - A draw that gets no answer, or finds an ineligible entry, is still paid for.
 - Totals need one answer from each list that has entries. Standard errors need two, unless the list has only one entry.

@@ -1,5 +1,5 @@
 // Runs generated fieldwork through the package, and through a notebook that's kept by hand.
-import multiframe { Report, Survey }
+import multiframe { Report, Survey, Weighting }
 import ./helpers { answer, draw_in_order, numbered }
 
 // There are few of everything, so that steps often meet.
@@ -127,7 +127,26 @@ fn apply(step: Step, edit survey: Survey, edit notebook: Notebook) {
   }
 }
 
-test "charges and conflicts match a notebook" (steps: [Step; 30]) {
+// Gives up on the waiting draws, and asks for totals, whatever has been settled or reopened.
+fn expect_totals(take survey: Survey, notebook: Notebook) {
+  for id in notebook.waiting() { survey.record(id, :no_answer) }
+  answers = notebook.calls.filter(call => call.club is not none or call.is_ineligible)
+  for weighting in [Weighting.even, :by_sampling_rate, :best_for_count] {
+    if not notebook.could_be_true() {
+      expect survey.estimate(weighting) fails :unsettled(_)
+    } else if Directory.all.any(it => answers.all(call => notebook.drawn[call.id] != it)) {
+      expect survey.estimate(weighting) fails :no_answers(_)
+    } else {
+      total = survey.estimate(weighting).total
+      expect total.seen == Club.all.count(club => notebook.has_met(club))
+
+      // There can't be more clubs than entries.
+      expect 0.0 <= total.members.value <= F64(Directory.all.sum(it => it.size)) + 1e-9
+    }
+  }
+}
+
+test "charges, conflicts and totals match a notebook" (steps: [Step; 30]) {
   var survey = Survey.new(Directory.all.map(it => numbered(it.name, it.size, it.cost)), budget)
   var notebook = Notebook { drawn: [], calls: [], said: [] }
   for step in steps {
@@ -135,5 +154,6 @@ test "charges and conflicts match a notebook" (steps: [Step; 30]) {
     expect survey.spent() == notebook.bill()
     expect survey.waiting().map(draw => draw.id) == notebook.waiting()
     expect survey.conflicts().is_empty() == notebook.could_be_true()
+    expect_totals(survey, notebook)
   }
 }

@@ -41,6 +41,16 @@ test "a plan can be drawn, and leaves too little for one more draw" (
   }
 }
 
+test "no list gets a third draw while another could have had its second" (
+  shapes: [(u8, u8); 3],
+  extra: u8,
+) {
+  lists = List.filled_by(3, at => numbered("list {at}", shapes[at].0, shapes[at].1))
+  budget = 2 * lists.sum(list => list.cost) + extra
+  counts = Survey.new(lists, budget).plan(budget)
+  for at, list in lists { expect counts[at] >= min(2, list.entries.size) }
+}
+
 // Four draws from each of two lists that are alike in size and cost.
 fn after_pilot(people: [F64; 8]) -> Survey {
   var survey = Survey.new([numbered("a", 500, 1), numbered("b", 500, 1)], 108, ["people"])
