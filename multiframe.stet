@@ -159,7 +159,11 @@ pub fn Survey.new(lists: [SourceList], budget: Int, measures: [Text] = []) -> Su
 pub fn Survey.spent(self) -> Int { @ledger.spent }
 
 // This is negative only if `reopen` has taken back a refund that was spent.
-pub fn Survey.remaining(self) -> Int { @budget - @spent() }
+pub fn Survey.remaining(self) -> Int {
+  claim result + @ledger.spent == @budget
+
+  @budget - @spent()
+}
 
 // Divides an amount among the lists by their sizes and costs, and returns how many more entries to
 // draw from each, in the order that the lists were given.

@@ -33,6 +33,12 @@ pub spec fn keeps_draws(before: [Row], after: [Row]) -> Bool {
 }
 
 pub fn Row.member(self) -> Str? {
+  claim if result is some(member) {
+    @status == :contact(member) or @status == :repeat(member)
+  } else {
+    @status is not :contact(_) | :repeat(_)
+  }
+
   match @status {
     :contact(member) | :repeat(member) => member
     :waiting | :no_answer | :ineligible => none

@@ -13,7 +13,11 @@ pub fn Urn.new(take entries: List<Text>) -> Urn {
 
 pub spec fn Urn.has_given(self, entry: Text) -> Bool { @entries[..@drawn].has(entry) }
 
-pub fn Urn.left(self) -> Size { @entries.size - @drawn }
+pub fn Urn.left(self) -> Size {
+  claim result == @entries[@drawn..].size
+
+  @entries.size - @drawn
+}
 
 pub fn is_random_number(number: F64) -> Bool { 0.0 <= number < 1.0 }
 
