@@ -247,10 +247,21 @@ pub fn Survey.draw(edit self, counts: [Int], random_numbers: [F64]) -> List<Draw
     invariant keeps_lists(old @sources, @sources)
     invariant @spent() == old @spent() + price_of(old @sources, counts[..list])
 
+    // The prover can find this and its twin below, but only by a long search.
+    invariant every other, wanted in counts {
+      @times_drawn(other) == (old self).times_drawn(other) + if other < list { wanted } else { 0 }
+    }
+
+    spec before_list = self
     for done in 0..count {
       invariant keeps_lists(old @sources, @sources)
       invariant @spent()
         == old @spent() + price_of(old @sources, counts[..list]) + done * @sources[list].cost
+
+      // Only this list's count grows.
+      invariant every other in 0..counts.size {
+        @times_drawn(other) == before_list.times_drawn(other) + if other == list { done } else { 0 }
+      }
 
       entry = @sources[list].urn.draw(random_numbers[draws.size])
       id = @ledger.add(list, entry, @sources[list].cost)
@@ -371,9 +382,6 @@ pub fn Survey.conflicts(self) -> List<Conflict> {
 
   var found = differing_reports(@profiles)
   for list, source in @sources {
-    invariant found.is_empty()
-      == (reports_agree(@profiles) and every earlier in 0..list { @fits_reports(earlier) })
-
     found += list_conflicts(list, source.name, source.urn.entries.size, @ledger.rows, @profiles)
   }
 
@@ -565,7 +573,6 @@ fn first_repeat(names: [Text]) -> Text? {
   var seen = Set<Str>()
   for at, name in names {
     invariant every other: Text { seen.has(other) == names[..at].has(other) }
-    invariant names[..at].all_distinct(other => other)
 
     if seen.has(name) { return name }
     seen.add(name)

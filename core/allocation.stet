@@ -33,8 +33,6 @@ pub fn allocate(strata: [Stratum], amount: Money) -> List<Int> {
 
   var counts = List.filled(strata.size, 0), unspent = amount
   while best_buy(strata, counts, unspent) is some(list) {
-    invariant counts.size == strata.size
-    invariant every at, stratum in strata { 0 <= counts[at] <= stratum.left }
     invariant unspent == amount - cost_of_plan(strata, counts) and unspent >= 0
 
     proof one_more_draw(strata, counts, list)

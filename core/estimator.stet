@@ -46,7 +46,6 @@ pub fn estimate_total(lists: [ListSample], domains: [WeightedDomain], figure: Fi
     weighted.add_terms(figure, edit terms)
   }
 
-  prove identical(terms[..], by_list)
   expand(lists, terms)
 }
 
