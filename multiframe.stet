@@ -11,7 +11,7 @@ import ./core/estimator { WeightedDomain }
 import ./core/findings { reports_true_shares, summarize }
 import ./core/ledger { Ledger, Money, Row, keeps_draws }
 import ./core/problem
-import ./core/profiles { Profile, Profiles, keeps_others }
+import ./core/profiles { Profile, Profiles, are_all_different, keeps_others }
 import ./core/sample { Figure, ListSample, Sample, group_by_domain }
 import ./core/shares { Shares }
 import ./core/urn { Urn, is_random_number }
@@ -89,6 +89,13 @@ pub type Survey {
   claim every member: Text { @profiles.has(member) == @ledger.has_reached(member) }
   claim every _, versions in @profiles { versions.size > 0 }
 
+  // Reports that agree are kept as one, in whatever order they named their lists.
+  claim every _, versions in @profiles { are_all_different(versions, @sources.size) }
+
+  // Only taking back a refund can lead to a debt, or add to one.
+  claim every method { @budget == old @budget }
+  claim every method except [reopen] { @spent() <= max(@budget, old @spent()) }
+
   // A call that's refused changes nothing.
   claim every method {
     if fails { identical(self, old self) }
@@ -156,7 +163,11 @@ pub fn Survey.new(lists: [SourceList], budget: Int, measures: [Text] = []) -> Su
 }
 
 // What has been charged so far. A draw is charged as soon as it's made.
-pub fn Survey.spent(self) -> Int { @ledger.spent }
+pub fn Survey.spent(self) -> Int {
+  claim result == @ledger.rows.sum(row => if row.status is :repeat(_) { 0 } else { row.cost })
+
+  @ledger.spent
+}
 
 // This is negative only if `reopen` has taken back a refund that was spent.
 pub fn Survey.remaining(self) -> Int {
@@ -264,6 +275,10 @@ pub fn Survey.draw(edit self, counts: [Int], random_numbers: [F64]) -> List<Draw
       }
 
       entry = @sources[list].urn.draw(random_numbers[draws.size])
+
+      // The urn has given every entry that's in the ledger, and never gives one again.
+      prove every row in @ledger.rows { row.list != list or row.entry != entry }
+
       id = @ledger.add(list, entry, @sources[list].cost)
       draws.push(@draw_with_id(id))
     }
@@ -459,9 +474,9 @@ pub fn Survey.estimate(self, weighting: Weighting) -> Findings fails Problem {
   claim if succeeds { @is_finished() }
 
   // Nothing else stands in the way of totals, but a mistaken measure or an overflow.
-  claim if @is_finished() {
-    succeeds or fails :unknown_measure(_) or fails :values_too_large(_)
-  }
+  spec is_mistaken = weighting is :best_for(measure) and not @measures.has(measure)
+  claim if @is_finished() and not is_mistaken { succeeds or fails :values_too_large(_) }
+  claim if @is_finished() and is_mistaken { fails :unknown_measure(_) }
 
   // The shares that are reported are the ones that the totals were weighted by.
   claim if succeeds {
@@ -521,7 +536,9 @@ fn Survey.names_of(self, lists: [Size]) -> List<Text> { lists.map(list => @sourc
 
 fn Survey.profile_from(self, report: Report) -> Profile fails Problem {
   claim succeeds == @is_well_formed(report)
-  claim if succeeds { @is_stored_as(report, result) }
+  claim if succeeds {
+    @is_stored_as(report, result) and result.is_normal(@sources.size)
+  }
 
   // Otherwise all the members whose identity was left out would be taken for one.
   if report.member.is_blank() { fail :blank_member }

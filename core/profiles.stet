@@ -14,3 +14,14 @@ pub spec fn keeps_others(before: Profiles, after: Profiles, member: Text) -> Boo
     other == member or identical(after.get(other), before.get(other))
   }
 }
+
+// Whether the lists are known ones, in order, so that two profiles that say the same are equal.
+pub spec fn Profile.is_normal(self, list_count: Int) -> Bool {
+  @lists.is_sorted() and every list in @lists { list < list_count }
+}
+
+pub spec fn are_all_different(versions: [Profile], list_count: Int) -> Bool {
+  every at, profile in versions {
+    profile.is_normal(list_count) and every earlier in 0..at { versions[earlier] != profile }
+  }
+}
