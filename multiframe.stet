@@ -277,8 +277,8 @@ pub fn Survey.draw(edit self, counts: [Int], random_numbers: [F64]) -> List<Draw
       entry = @sources[list].urn.draw(random_numbers[draws.size])
 
       // The urn has given every entry that's in the ledger, and never gives one again.
-      prove every row in @ledger.rows { row.list != list or row.entry != entry }
-
+      spec added = Row { list, entry, cost: @sources[list].cost, status: :waiting }
+      proof distinct_push(@ledger.rows, added, row => (row.list, row.entry))
       id = @ledger.add(list, entry, @sources[list].cost)
       draws.push(@draw_with_id(id))
     }
