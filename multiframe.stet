@@ -258,6 +258,11 @@ pub fn Survey.draw(edit self, counts: [Int], random_numbers: [F64]) -> List<Draw
     invariant keeps_lists(old @sources, @sources)
     invariant @spent() == old @spent() + price_of(old @sources, counts[..list])
 
+    // The draws so far are the rows that were added.
+    invariant @ledger.rows.size == first_id + draws.size
+      and (old @ledger.rows).is_prefix_of(@ledger.rows)
+      and every at, draw in draws { draw.id == first_id + at and @awaits(draw) }
+
     // The prover can find this and its twin below, but only by a long search.
     invariant every other, wanted in counts {
       @times_drawn(other) == (old self).times_drawn(other) + if other < list { wanted } else { 0 }
@@ -268,6 +273,11 @@ pub fn Survey.draw(edit self, counts: [Int], random_numbers: [F64]) -> List<Draw
       invariant keeps_lists(old @sources, @sources)
       invariant @spent()
         == old @spent() + price_of(old @sources, counts[..list]) + done * @sources[list].cost
+
+      // That holds after each draw too.
+      invariant @ledger.rows.size == first_id + draws.size
+        and (old @ledger.rows).is_prefix_of(@ledger.rows)
+        and every at, draw in draws { draw.id == first_id + at and @awaits(draw) }
 
       // Only this list's count grows.
       invariant every other in 0..counts.size {
