@@ -94,3 +94,29 @@ test "a list whose only answer has no weight doesn't spoil the plan for the othe
   // Nothing varies among the answers, so there's no reason to change the plan.
   expect survey.plan_from_findings(200) == survey.plan(200)
 }
+
+// Each list has the size that's given, and has had a draw for each of its values. Lists share no
+// members, and an entry with no value didn't answer.
+fn after_answers(pilots: [(Int, List<F64?>)]) -> Survey {
+  lists = List.filled_by(pilots.size, at => numbered("list {at} ", Size(pilots[at].0), 1))
+  values = pilots.flat_map(pilot => pilot.1)
+  var survey = Survey.new(lists, 1000, ["people"])
+  for draw in draw_in_order(edit survey, pilots.map(pilot => Int(pilot.1.size))) {
+    if values[draw.id] is some(value) {
+      survey.record(draw.id, answer(draw.entry, [draw.list], [value]))
+    } else {
+      survey.record(draw.id, :no_answer)
+    }
+  }
+
+  survey
+}
+
+test "a few huge clubs that have all answered don't turn the plan toward a steady list" {
+  steady: List<F64?> = [5.0, 6.0, 5.0, 4.0]
+  varied = List<F64?>.filled_by(40, n => F64(n * 37 % 90))
+  huge: List<F64?> = [1000.0, 5000.0, 20_000.0]
+  survey = after_answers([(500, steady), (500, varied), (3, huge)])
+  expect survey.plan(200) == [118, 82, 0]
+  expect survey.plan_from_findings(200, "people") == [55, 145, 0]
+}
