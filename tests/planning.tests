@@ -120,3 +120,29 @@ test "a few huge clubs that have all answered don't turn the plan toward a stead
   expect survey.plan(200) == [118, 82, 0]
   expect survey.plan_from_findings(200, "people") == [55, 145, 0]
 }
+
+type Few = Int where 0 <= it <= 3
+
+test "a list with nothing left to draw has no say in how the other lists are planned" (
+  pilots: [[i8; 6]; 3],
+  fewer: [Few; 3],
+  finished_size: Few,
+  exponents: [u8; 3],
+  is_silent: Bool,
+  amount: u8,
+) {
+  // The largest value is a power of two, with the finished list or without it, so that rounding
+  // can't break a tie in two ways.
+  open = List.filled_by(3, at => {
+    var values = pilots[at][fewer[at]..].map<F64?>(value => F64(value))
+    if at == 0 { values.push(128.0) }
+    (200 + 100 * at, values)
+  })
+
+  var finished = exponents[..finished_size].map<F64?>(exponent => F64.ldexp(1.0, exponent))
+  if is_silent and finished_size > 0 { finished.push(none) }
+
+  with_finished = after_answers(open + [(Int(finished.size), finished)][..])
+  expect with_finished.plan_from_findings(amount, "people")[..3]
+    == after_answers(open).plan_from_findings(amount, "people")
+}
