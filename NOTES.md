@@ -18,6 +18,7 @@
 ## Other rules
 - A plan gives every list one draw before any gets a second, and a second, if the money left can buy it, before any gets more. It's refused if the amount can't cover the first ones.
 - A plan draws a free list whole, and keeps the money that can't buy another draw.
+- `plan_from_findings` credits each list with one more answer that varies like the average list, so a list with few answers can get more than one that has varied more. Lists with nothing left to draw aren't in that average.
 - A draw that gets no answer, or finds an ineligible entry, is still paid for.
 - Totals need one answer from each list that has entries. Standard errors need two, unless the list has only one entry.
 - Lists, measures and the entries of one list must have distinct names, and a member's identity can't be blank.

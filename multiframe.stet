@@ -198,7 +198,8 @@ pub fn Survey.plan_from_findings(self, amount: Int, measure: Str? = none) -> Lis
   }
 
   figure = if measure is some(name) { @figure_named(name) } else { Figure.members }
-  @divide(amount, variances_for_planning(@finished_sample(), figure))
+  open = List.filled_by(@sources.size, list => list).filter(list => @sources[list].urn.left() > 0)
+  @divide(amount, variances_for_planning(@finished_sample(), figure, open))
 }
 
 fn Survey.divide(self, amount: Int, variances: [F64]) -> List<Int> fails Problem {

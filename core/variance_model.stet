@@ -19,7 +19,7 @@ const most_passes = 1000
 // many imagined draws of such members. They steady the shares, and are never counted in a total.
 const smoothing_draws = 1.0
 
-// In the model's unit, values that are all the same can show this much variance.
+// Values that are all the same can show a variance of this fraction of their square.
 const rounding_noise = 1e-12
 
 pub type VarianceModel { lists: List<ListModel>, domains: List<DomainModel> }
@@ -34,14 +34,16 @@ data DomainModel { total: F64, parts: List<Part>, shares: Shares }
 // A domain's entries in one of its lists, and the sum of their squared values.
 data Part { list: Size, entries: F64 = 0.0, squares: F64 = 0.0 }
 
-// Each list's variance as a multiple of their average. That average counts as one more answer, so
-// that a list isn't starved of draws because its first few answers happened to be alike.
-pub fn variances_for_planning(sample: Sample, figure: Figure) -> List<F64> {
+// Each list's variance as a multiple of the average over the `open` lists, which are those with
+// entries left to draw. That average counts as one more answer, so that a list isn't starved of
+// draws because its first few answers happened to be alike.
+pub fn variances_for_planning(sample: Sample, figure: Figure, open: [Int]) -> List<F64> {
   variances = VarianceModel.fit(sample, figure).entry_variances()
-  if variances.sum() <= rounding_noise { return variances.map(_ => 1.0) }
+  total = open.sum(list => variances[list])
+  if total == 0.0 { return variances.map(_ => 1.0) }
 
   List.filled_by(variances.size, list => {
-    relative = variances[list] / variances.sum() * F64(variances.size)
+    relative = variances[list] / total * F64(open.size)
     answered = F64(sample.lists[list].answered)
     (answered * relative + 1.0) / (answered + 1.0)
   })
@@ -168,8 +170,9 @@ fn VarianceModel.entry_variances(self) -> List<F64> {
     list = @lists[at]
     if list.entries == 0.0 { return 0.0 }
 
-    // Rounding can take a variance of 0 just below it.
-    max(squares[at] / list.entries - (list.total / list.entries).powi(2), 0.0)
+    mean_square = squares[at] / list.entries
+    variance = mean_square - (list.total / list.entries).powi(2)
+    if variance <= rounding_noise * mean_square { 0.0 } else { variance }
   })
 }
 
