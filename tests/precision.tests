@@ -85,3 +85,28 @@ test "tuning loses little where an even split is good" {
   (count, people) = error_ratios(chances, plan)
   expect count < most and people < most
 }
+
+// The list a has all 700 clubs. The list b has some of them, which are `scale` times as large.
+fn town_with_register(registered: Size, scale: F64) -> List<Club> {
+  var rng = random.new(3)
+  List.filled_by(700, at => {
+    people = (0.6 * rng.normal()).exp()
+    if at < registered {
+      Club { lists: "ab", people: scale * people }
+    } else {
+      Club { lists: "a", people }
+    }
+  })
+}
+
+// The root mean square error of the tuned total of people, as a multiple of the error with shares
+// that go by sampling rate, which is where tuning starts.
+fn ratio_to_sampling_rate(clubs: [Club], plan: [Int]) -> F64 {
+  errors = errors_by_weighting(clubs, plan, [:by_sampling_rate, :best_for("people")], 300)
+  people = errors.map(all => mean_square(all.map(error => error.1)))
+  (people[1] / people[0]).sqrt()
+}
+
+test "tuning doesn't bring back the error that a census of the largest clubs removed" {
+  expect ratio_to_sampling_rate(town_with_register(200, 1000.0), [10, 200]) < 1.0
+}
