@@ -110,3 +110,12 @@ fn ratio_to_sampling_rate(clubs: [Club], plan: [Int]) -> F64 {
 test "tuning doesn't bring back the error that a census of the largest clubs removed" {
   expect ratio_to_sampling_rate(town_with_register(200, 1000.0), [10, 200]) < 1.0
 }
+
+test "however large one list's clubs are, tuning is about as steady as where it starts, or better" {
+  set_time_limit(120s)
+
+  registered = each<Size>(20, 200)
+  clubs = town_with_register(registered, each(0.001, 1.0, 100.0, 1e6))
+  plan = [each(10, 30), each(registered, registered - 1, registered / 2)]
+  expect ratio_to_sampling_rate(clubs, plan) < 1.05
+}
