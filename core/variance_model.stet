@@ -110,13 +110,15 @@ fn pool(sample: Sample, domain: Domain, shares: Shares, figure: Figure, unit: F6
   DomainModel { total, parts, shares }
 }
 
-// Adds the imagined members, whose values are like those of the list's other entries.
+// Adds the imagined members. Their values are like those of the list's other members, each counted
+// by the list's share of it. Otherwise huge members that another list has in hand would make them
+// huge too, and the shares would swing to balance members that aren't there.
 fn VarianceModel.smooth(edit self, samples: [ListSample]) {
-  var totals = List.filled(@lists.size, 0.0), squares = List.filled(@lists.size, 0.0)
+  var listed = List.filled(@lists.size, Tally {}), owned = List.filled(@lists.size, Tally {})
   for domain in @domains {
-    for part in domain.parts {
-      totals[part.list] += domain.total
-      squares[part.list] += part.squares
+    for slot, part in domain.parts {
+      listed[part.list].add(domain, part, 1.0)
+      owned[part.list].add(domain, part, F64(domain.shares.parts[slot]))
     }
   }
 
@@ -125,14 +127,25 @@ fn VarianceModel.smooth(edit self, samples: [ListSample]) {
     edit list = @lists[at]
     imagined = smoothing_draws * (sample.expansion() - 1.0)
 
-    // There are no values to copy if the list's share of each of its answers was rounded to 0.
-    if list.entries > 0.0 {
-      list.total += imagined * totals[at] / list.entries
-      list.imagined_squares = imagined * squares[at] / list.entries
+    // A list may have no share of any member that was seen, and may even have no members.
+    examples = if owned[at].entries > 0.0 { owned[at] } else { listed[at] }
+    if examples.entries > 0.0 {
+      eligible = imagined * listed[at].entries / list.entries
+      list.total += eligible * examples.total / examples.entries
+      list.imagined_squares = eligible * examples.squares / examples.entries
     }
 
     list.entries += imagined
   }
+}
+
+// Some of a list's entries, with the sum of their values and of their squared values.
+data Tally { entries: F64 = 0.0, total: F64 = 0.0, squares: F64 = 0.0 }
+
+fn Tally.add(edit self, domain: DomainModel, part: Part, weight: F64) {
+  @entries += weight * part.entries
+  @total += weight * domain.total
+  @squares += weight * part.squares
 }
 
 pub fn VarianceModel.shares(self) -> List<Shares> { @domains.map(domain => domain.shares) }
