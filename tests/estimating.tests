@@ -129,3 +129,23 @@ test "shares can be tuned for any values at all" (values: [F64; 4]) {
 test "shares can only be tuned for one of the survey's measures" {
   expect worked_example().estimate(:best_for("income")) fails :unknown_measure("income")
 }
+
+// Three answers from a list of 30.
+fn people_among_thirty(values: [F64; 3]) -> Estimate {
+  var survey = Survey.new([numbered("a", 30, 1)], 3, ["people"])
+  for draw in draw_in_order(edit survey, [3]) {
+    survey.record(draw.id, answer(draw.entry, ["a"], [values[draw.id]]))
+  }
+
+  survey.estimate(:even).total.measures["people"]
+}
+
+test "tiny values that vary have a standard error" {
+  error = people_among_thirty([1e-170, 2e-170, 6e-170]).standard_error else panic("three answered")
+  expect is_near(error / 1e-170, F64.sqrt(30.0 * 27.0 / 3.0 * 7.0))
+}
+
+test "huge values that are all the same have a total" {
+  people = people_among_thirty([1e160; 3])
+  expect is_near(people.value, 3e161) and people.standard_error == 0.0
+}
