@@ -1,4 +1,4 @@
-import multiframe { Estimate, Report, Survey }
+import multiframe { Estimate, Report, Survey, Weighting }
 import ./helpers { answer, draw_in_order, is_near, numbered }
 
 // Each answer from a stands for 5 entries, and each from b for 3.
@@ -148,4 +148,35 @@ test "tiny values that vary have a standard error" {
 test "huge values that are all the same have a total" {
   people = people_among_thirty([1e160; 3])
   expect is_near(people.value, 3e161) and people.standard_error == 0.0
+}
+
+fn people_in_worked_example(values: [F64], weighting: Weighting) -> List<Estimate> {
+  var survey = worked_example()
+  for at, member in ["judo", "choir", "chess", "rowing"] {
+    survey.settle(Report { ..survey.reports(member)[0], values: [values[at]] })
+  }
+
+  findings = survey.estimate(weighting)
+  ([findings.total, findings.overlaps[0].totals][..] + findings.only_in.values()).map(
+    totals => totals.measures["people"]
+  )
+}
+
+// This is nearly the whole range of an F64, less room for an i16 and a share.
+type Exponent = Int where -980 <= it <= 980
+
+test "a change of unit changes each estimate and its standard error by just that factor" (
+  values: [i16; 4],
+  exponent: Exponent,
+) {
+  factor = F64.ldexp(1.0, exponent)
+  for weighting in [Weighting.even, :by_sampling_rate, :best_for_count, :best_for("people")] {
+    plain = people_in_worked_example(values.map(value => F64(value)), weighting)
+    scaled = people_in_worked_example(values.map(value => F64(value) * factor), weighting)
+    for at, expected in plain {
+      expect is_near(scaled[at].value / factor, expected.value)
+      expect (scaled[at].standard_error, expected.standard_error) is (some(error), some(wanted))
+        and is_near(error / factor, wanted)
+    }
+  }
 }
