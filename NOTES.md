@@ -25,4 +25,4 @@
 - Two reports agree only if their values are exactly equal. A report that differs from an earlier settlement is a new conflict.
 - An overlap that no contacted member is in isn't listed.
 - Money is in whole units. Lists are refused if the cost of all their entries together doesn't fit in an Int.
-- Totals are refused if a measure's total or variance overflows an F64.
+- Totals are refused if adding up a measure, or its standard error, overflows an F64.

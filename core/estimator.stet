@@ -80,27 +80,33 @@ fn WeightedDomain.add_terms(self, figure: Figure, edit terms: [List<F64>]) {
 
 // Scales each list's terms up from its answers to all of its entries, and adds the lists together.
 fn expand(lists: [ListSample], terms: [List<F64>]) -> Estimate {
-  var value = 0.0, variance: F64? = 0.0
+  var value = 0.0, standard_error: F64? = 0.0
   for at, list in lists {
     value += list.expansion() * math.sum(terms[at])
-    variance = match (variance, list_variance(list, terms[at])) {
-      (some(so_far), some(more)) => so_far + more
+    standard_error = match (standard_error, list_error(list, terms[at])) {
+      (some(so_far), some(more)) => so_far.hypot(more)
       else => none
     }
   }
 
-  Estimate { value, standard_error: variance.map(total => total.sqrt()) }
+  Estimate { value, standard_error }
 }
 
-// An answer that has no term counts as 0, since it's from outside these domains.
-fn list_variance(list: ListSample, terms: [F64]) -> F64? {
+// The standard error of one list's part of a total. An answer that has no term counts as 0, since
+// it's from outside these domains.
+fn list_error(list: ListSample, terms: [F64]) -> F64? {
   if list.is_census() { return 0.0 }
   if list.answered < 2 { return none }
 
-  mean = math.sum(terms) / F64(list.answered)
+  // Terms are measured against the largest, so that their squares neither overflow nor vanish.
+  var unit = 0.0
+  for term in terms { unit = max(unit, term.abs()) }
+  if unit == 0.0 { return 0.0 }
+
+  mean = math.sum_of(terms, term => term / unit) / F64(list.answered)
   zeros = F64(list.answered - terms.size)
-  squares = math.sum_of(terms, term => (term - mean).powi(2)) + zeros * mean.powi(2)
-  list.variance_factor() * squares / F64(list.answered - 1)
+  squares = math.sum_of(terms, term => (term / unit - mean).powi(2)) + zeros * mean.powi(2)
+  unit * (list.variance_factor() * squares / F64(list.answered - 1)).sqrt()
 }
 
 pub fn Estimate.is_finite(self) -> Bool {

@@ -50,7 +50,7 @@ pub Problem is Shown {
       :draws_waiting(count) => "record {count.with_noun("more draw", "more draws")} first"
       :unsettled(conflicts) => "settle these first: {conflicts.map(each => "{each}").join("; ")}"
       :no_answers(list) => "nothing is known about {list} until one of its entries answers"
-      :values_too_large(measure) => "the total or the variance of {measure} overflows"
+      :values_too_large(measure) => "the total of {measure}, or its standard error, overflows"
       :unknown_measure(measure) => "no measure is named {measure}"
     }
   }

@@ -1,4 +1,4 @@
-import multiframe { Estimate, Report, Survey, Weighting }
+import multiframe { Estimate, Findings, Report, Survey, Weighting }
 import ./helpers { answer, draw_in_order, is_near, numbered }
 
 // Each answer from a stands for 5 entries, and each from b for 3.
@@ -101,10 +101,16 @@ test "a survey of no lists finds nobody" {
   expect matches(Survey.new([], 0).estimate(:even).total.members, 0.0, 0.0)
 }
 
-test "a total or a variance that overflows is refused" {
-  var survey = worked_example()
-  survey.settle(Report { member: "chess", lists: ["a", "b"], values: [each(1e200, -1e308)] })
-  expect survey.estimate(each(:even, :best_for("people"))) fails :values_too_large("people")
+test "a total or a standard error that overflows is refused" {
+  values = each([10.0, 30.0, -1e308, 4.0], [3e307, -3e307, 16.0, 4.0])
+  expect people_in_worked_example(values, each(:even, :best_for("people"))) fails :values_too_large(
+    "people"
+  )
+}
+
+test "a standard error is given even if its square would overflow" {
+  people = people_in_worked_example([0.0, 0.0, 1e200, 0.0], :even)[0]
+  expect people.standard_error is some(error) and is_near(error / 1e200, F64.sqrt(5.0 + 1.5))
 }
 
 test "shares can be tuned for any values at all" (values: [F64; 4]) {
@@ -118,12 +124,12 @@ test "shares can be tuned for any values at all" (values: [F64; 4]) {
     }
   }
 
-  findings = survey.estimate(:best_for("people")) catch :values_too_large(_) {
-    expect values.any(value => value.is_finite() and value.abs() > 1e150)
-    return
+  findings: Findings? = survey.estimate(:best_for("people")) catch :values_too_large(_) { none }
+  expect if findings is some(found) {
+    found.overlaps[0].shares.sum() == 1
+  } else {
+    values.any(value => value.is_finite() and value.abs() > 1e306)
   }
-
-  expect findings.overlaps[0].shares.sum() == 1
 }
 
 test "shares can only be tuned for one of the survey's measures" {
