@@ -72,6 +72,7 @@ pub type Survey {
   profiles: Profiles,
 }
   claim @measures.all_distinct(measure => measure)
+  claim every method { @measures == old @measures }
   claim @sources.all_distinct(source => source.name)
   claim every method { keeps_lists(old @sources, @sources) }
 
@@ -140,10 +141,21 @@ spec fn price_of(sources: [Source], counts: [Int]) -> Int {
 // `measures` names the numbers that each member is asked for. Members are counted in any case.
 pub fn Survey.new(lists: [SourceList], budget: Int, measures: [Text] = []) -> Survey fails Problem {
   claim if succeeds { result.remaining() == budget and result.spent() == 0 }
-  claim if succeeds { result.sources.size == lists.size }
+  claim if succeeds {
+    result.sources.size == lists.size and result.measures == measures
+  }
+
   claim if succeeds {
     every at, source in result.sources { source.is_untouched_copy_of(lists[at]) }
   }
+
+  // Only a repeated name, a negative amount or a cost that can't be added up is refused.
+  claim succeeds
+    == (budget >= 0
+      and measures.all_distinct(measure => measure)
+      and lists.all_distinct(list => list.name)
+      and lists.all(list => list.cost >= 0 and list.entries.all_distinct(entry => entry))
+      and lists.sum(list => list.cost * list.entries.size) <= Int.max_value())
 
   if first_repeat(measures) is some(name) { fail :repeated_measure(name) }
   if first_repeat(lists.map(list => list.name)) is some(name) { fail :repeated_list(name) }
@@ -183,6 +195,13 @@ pub fn Survey.plan(self, amount: Int) -> List<Int> fails Problem {
     make_full_use_of(@sources, result, amount) and amount <= @remaining()
   }
 
+  // The money is never all spent on some lists while another, which totals need, has no draw.
+  claim if succeeds {
+    every list, source in @sources {
+      source.urn.left() == 0 or @sample_size(list) + result[list] >= 1
+    }
+  }
+
   // An amount that would buy a draw from every list is always enough.
   claim if @sources.sum(source => source.cost) <= amount <= @remaining() { succeeds }
 
@@ -197,6 +216,10 @@ pub fn Survey.plan_from_findings(self, amount: Int, measure: Str? = none) -> Lis
     make_full_use_of(@sources, result, amount) and amount <= @remaining()
   }
 
+  // Finished fieldwork has a first draw from every list, so any amount that remains is enough.
+  spec is_mistaken = measure is some(name) and not @measures.has(name)
+  claim succeeds == (@is_finished() and not is_mistaken and 0 <= amount <= @remaining())
+
   figure = if measure is some(name) { @figure_named(name) } else { Figure.members }
   open = List.filled_by(@sources.size, list => list).filter(list => @sources[list].urn.left() > 0)
   @divide(amount, variances_for_planning(@finished_sample(), figure, open))
@@ -206,6 +229,8 @@ fn Survey.divide(self, amount: Int, variances: [F64]) -> List<Int> fails Problem
   claim if succeeds {
     make_full_use_of(@sources, result, amount) and amount <= @remaining()
   }
+
+  claim if @has_first_draws_in_hand() { succeeds == (0 <= amount <= @remaining()) }
 
   @check_affordable(money(amount))
   strata = List.filled_by(@sources.size, list => Stratum {
@@ -302,6 +327,15 @@ pub fn Survey.draw(edit self, counts: [Int], random_numbers: [F64]) -> List<Draw
 spec fn Survey.awaits(self, draw: Draw) -> Bool {
   row = @ledger.rows.get(draw.id) else return false
   row.status is :waiting and draw.list == @sources[row.list].name and draw.entry == row.entry
+}
+
+spec fn Survey.has_first_draws_in_hand(self) -> Bool {
+  every list, source in @sources { source.urn.left() == 0 or @sample_size(list) >= 1 }
+}
+
+// The draws that have answered or still may.
+spec fn Survey.sample_size(self, list: Int) -> Int {
+  @ledger.rows.count(row => row.list == list and row.status is not :no_answer)
 }
 
 spec fn Survey.times_drawn(self, list: Int) -> Int { @ledger.rows.count(row => row.list == list) }
@@ -520,6 +554,8 @@ fn Survey.shares_for(self, finished: Sample, weighting: Weighting) -> List<Share
 }
 
 fn Survey.figure_named(self, measure: Str) -> Figure fails Problem {
+  claim if succeeds { result is :measure(at) and @measures.get(at) == measure }
+
   :measure(@measures.find(measure) else fail :unknown_measure(measure))
 }
 
