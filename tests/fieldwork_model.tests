@@ -1,5 +1,5 @@
 // Runs generated fieldwork through the package, and through a notebook that's kept by hand.
-import multiframe { Report, Survey, Weighting }
+import multiframe { Conflict, Report, Survey, Weighting }
 import ./helpers { answer, draw_in_order, numbered }
 
 // There are few of everything, so that steps often meet.
@@ -68,6 +68,58 @@ fn Notebook.could_be_true(self) -> Bool {
   }
 
   true
+}
+
+// A club's different accounts of itself, oldest first.
+fn Notebook.accounts(self, club: Club) -> List<Claimed> {
+  var accounts = List<Claimed>()
+  for (speaker, claimed) in @said {
+    if speaker == club { accounts.push_unique(claimed) }
+  }
+
+  accounts
+}
+
+// Each conflict, with its members in the order of their names.
+fn Notebook.conflicts(self) -> List<Conflict> {
+  var found = Club.all
+    .filter(club => @accounts(club).size > 1)
+    .map(club => Conflict.reports_differ(club.name))
+
+  for directory in Directory.all {
+    calls = @calls.filter(call => @drawn[call.id] == directory)
+    var claimants = List<Text>()
+    var entries_needed = calls.count(call => call.is_ineligible or call.club is not none)
+    for club in Club.all {
+      [claimed] = @accounts(club) else continue
+      undrawn = claimed.names().count(name => name == directory.name)
+        - calls.count(call => call.club == club)
+      if undrawn < 0 { found.push(:entry_denied(club.name, directory.name)) }
+      if undrawn > 0 {
+        claimants.push(club.name)
+        entries_needed += undrawn
+      }
+    }
+
+    if entries_needed > directory.size { found.push(:too_many_claims(directory.name, claimants)) }
+  }
+
+  found
+}
+
+// The caller is sent back to the right clubs, and can read what each of them said.
+fn expect_conflicts(survey: Survey, notebook: Notebook) {
+  listed = survey.conflicts().map(conflict => match conflict {
+    :too_many_claims(list, members) => Conflict.too_many_claims(list, members.sorted())
+    :reports_differ(_) | :entry_denied(_, _) => conflict
+  })
+
+  expected = notebook.conflicts()
+  expect listed.size == expected.size and expected.all(conflict => listed.has(conflict))
+  for club in Club.all {
+    expect survey.reports(club.name) == notebook.accounts(club)
+      .map(claimed => Report { member: club.name, lists: claimed.names() })
+  }
 }
 
 fn picked(waiting: [Int], pick: Pick) -> Int? {
@@ -140,6 +192,9 @@ fn expect_totals(take survey: Survey, notebook: Notebook) {
       total = survey.estimate(weighting).total
       expect total.seen == Club.all.count(club => notebook.has_met(club))
 
+      // Whatever was found, the next round can be planned, unless there's a debt.
+      expect survey.remaining() < 0 or survey.plan_from_findings(survey.remaining()).size == 2
+
       // There can't be more clubs than entries.
       expect 0.0 <= total.members.value <= F64(Directory.all.sum(it => it.size)) + 1e-9
     }
@@ -154,6 +209,7 @@ test "charges, conflicts and totals match a notebook" (steps: [Step; 30]) {
     expect survey.spent() == notebook.bill()
     expect survey.waiting().map(draw => draw.id) == notebook.waiting()
     expect survey.conflicts().is_empty() == notebook.could_be_true()
+    expect_conflicts(survey, notebook)
     expect_totals(survey, notebook)
   }
 }
