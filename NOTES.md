@@ -5,7 +5,7 @@
 - **Which contact is charged when two lists' costs differ?** The one that was recorded first, since that's the one that had to be made.
 - **What if a recognition was a mistake?** Reopening it brings the refunded charge back, even if the refund has been spent since. That's the only way to go over the budget. Refusing would leave the mistake in the totals.
 - **Whose variance is lowered?** That of one figure, which the caller has to pick, since the shares that suit one can be poor for another. The same shares then serve every figure, so that the parts add up to the totals.
-- **Should a tuned standard error allow for members that the sample missed?** Today it's the usual estimate from the answers alone. When one list has nearly everyone, an interval built on it can miss the truth in most surveys (README.md has the figures). Widening it would take an assumption about members that nobody saw, so it's left as it is.
+- **Should a standard error allow for members that the sample missed?** Today it's the usual estimate from the answers alone. With any weighting, an interval built on it can miss the truth in half of all surveys or more (README.md has the figures). The alternative is to add one imagined answer to each list, as unlike the others as it can be. In a trial on the count, intervals then held in 96 to 100% of surveys, but were from 4% too wide in ordinary towns to 15 times too wide in the worst.
 
 ## Rules that must always hold
 1. Nobody is counted double: for every overlap, the shares given to its lists add up to exactly one, and none is negative.

@@ -1,18 +1,19 @@
 // Holds the figures that README.md gives for how far standard errors can be trusted.
 import multiframe { Estimate }
-import ./towns { repeat_survey, town_by_chance }
+import random
+import ./towns { Club, repeat_survey, town_by_chance }
 
 const surveys = 3000
 
-// `held` is the percentage of surveys in which the count ± 1.96 standard errors held the truth.
+// `held` is the percentage of surveys in which the estimate ± 1.96 standard errors held the truth.
 // `size` is the root mean square of the standard errors, as a multiple of the actual errors'.
 data Honesty { held: F64, size: F64 }
 
-fn honesty(counts: [Estimate], truth: F64) -> Honesty {
-  held = counts.count(count => (count.value - truth).abs() <= 1.96 * reported_error(count))
-  reported = counts.sum(count => reported_error(count).powi(2))
-  actual = counts.sum(count => (count.value - truth).powi(2))
-  Honesty { held: 100.0 * F64(held) / F64(counts.size), size: (reported / actual).sqrt() }
+fn honesty(estimates: [Estimate], truth: F64) -> Honesty {
+  held = estimates.count(it => (it.value - truth).abs() <= 1.96 * reported_error(it))
+  reported = estimates.sum(it => reported_error(it).powi(2))
+  actual = estimates.sum(it => (it.value - truth).powi(2))
+  Honesty { held: 100.0 * F64(held) / F64(estimates.size), size: (reported / actual).sqrt() }
 }
 
 fn reported_error(estimate: Estimate) -> F64 {
@@ -27,8 +28,15 @@ fn even_and_tuned(chances: [F64], plan: [Int], seed: u64) -> (Honesty, Honesty) 
   (both[0], both[1])
 }
 
-// `even` and `tuned` have the percentage that held in each of three towns.
-data Case { chances: List<F64>, plan: List<Int>, even: [u8; 3], tuned: [u8; 3] }
+// `even` and `tuned` have the percentage that held in each of three towns. `least_size` is how low
+// the tuned standard errors may be on average.
+data Case {
+  chances: List<F64>,
+  plan: List<Int>,
+  even: [u8; 3],
+  tuned: [u8; 3],
+  least_size: F64 = 0.9,
+}
 
 const cases: List<Case> = [
   Case {
@@ -41,6 +49,14 @@ const cases: List<Case> = [
   Case { chances: [0.95, 0.9, 0.9], plan: [30, 30, 30], even: [94, 91, 94], tuned: [89, 87, 89] },
   Case { chances: [0.97, 0.3], plan: [30, 60], even: [93, 93, 93], tuned: [63, 78, 69] },
   Case { chances: [0.99, 0.3], plan: [30, 60], even: [91, 92, 93], tuned: [91, 69, 31] },
+  Case { chances: [0.9, 0.1], plan: [10, 10], even: [57, 62, 63], tuned: [70, 73, 80] },
+  Case {
+    chances: [0.99, 0.99],
+    plan: [30, 30],
+    even: [45, 58, 49],
+    tuned: [45, 58, 49],
+    least_size: 0.83,
+  },
 ]
 
 test "standard errors are as honest as README.md says" {
@@ -55,5 +71,18 @@ test "standard errors are as honest as README.md says" {
   expect (even.held - F64(case.even[town])).abs() <= 2.0
   expect (tuned.held - F64(case.tuned[town])).abs() <= 2.0
   expect 0.95 <= even.size <= 1.05
-  expect 0.9 <= tuned.size <= 1.05
+  expect case.least_size <= tuned.size <= 1.05
+}
+
+test "a skewed measure's intervals hold the truth as seldom as README.md says" {
+  set_time_limit(120s)
+
+  var rng = random.new(4)
+  clubs =
+    town_by_chance([0.5, 0.5], 1).map(club => Club { ..club, people: (1.5 * rng.normal()).exp() })
+  truth = clubs.filter_map(club => club.people).sum()
+  for all in repeat_survey(clubs, [30, 30], [:even, :best_for("people")], surveys) {
+    found = honesty(all.map(total => total.measures["people"]), truth)
+    expect (found.held - 76.0).abs() <= 2.0 and 0.95 <= found.size <= 1.05
+  }
 }
