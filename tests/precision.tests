@@ -1,7 +1,7 @@
 // Repeats a survey of one town many times, and measures how far its totals fall from the truth.
 import multiframe { Weighting }
 import random
-import ./towns { Club, repeat_survey, town_by_chance }
+import ./towns { Club, new_survey, repeat_survey, run_round, town_by_chance }
 
 // Larger clubs are in more lists.
 fn town() -> List<Club> {
@@ -86,6 +86,18 @@ test "tuning loses little where an even split is good" {
   expect count < most and people < most
 }
 
+test "tuning the count loses as much as README.md says where the lists nearly coincide" {
+  set_time_limit(120s)
+
+  (chances, plan, ratio) = each<(List<F64>, List<Int>, F64)>(
+    ([0.9, 0.9], [30, 30], 1.07),
+    ([0.95, 0.95, 0.95, 0.95, 0.95], [10, 10, 10, 10, 10], 1.08),
+    ([0.95, 0.95, 0.95, 0.95, 0.95], [3, 3, 3, 3, 3], 1.42),
+  )
+
+  expect (error_ratios(chances, plan).0 - ratio).abs() < 0.03
+}
+
 // The list a has all 700 clubs. The list b has some of them, which are `scale` times as large.
 fn town_with_register(registered: Size, scale: F64) -> List<Club> {
   var rng = random.new(3)
@@ -118,4 +130,32 @@ test "however large one list's clubs are, tuning is about as steady as where it 
   clubs = town_with_register(registered, each(0.001, 1.0, 100.0, 1e6))
   plan = [each(10, 30), each(registered, registered - 1, registered / 2)]
   expect ratio_to_sampling_rate(clubs, plan) < 1.05
+}
+
+// The relative error of each survey's total of people, when a pilot plans the main round.
+fn errors_after_pilot(clubs: [Club]) -> List<F64> {
+  fresh = new_survey(clubs, "abc", 195)
+  truth = clubs.filter_map(club => club.people).sum()
+  var rng = random.new(2)
+  List.filled_by(3000, _ => {
+    var survey = copy fresh
+    run_round(edit survey, clubs, [15, 15, 15], List.filled_by(45, _ => rng.float()))
+    plan = survey.plan_from_findings(survey.remaining(), "people")
+    run_round(edit survey, clubs, plan, List.filled_by(plan.sum(), _ => rng.float()))
+    survey.estimate(:best_for("people")).total.measures["people"].value / truth - 1.0
+  })
+}
+
+test "a pilot lowers a total as much as README.md says" {
+  set_time_limit(120s)
+
+  clubs = town_by_chance([0.65, 0.45, 0.25], 1)
+  expect -0.015 < mean(errors_after_pilot(clubs)) < 0.0
+
+  one_in_twenty = List.filled_by(clubs.size, at => Club {
+    ..clubs[at],
+    people: if at % 20 == 0 { 1.0 } else { 0.0 },
+  })
+
+  expect (mean(errors_after_pilot(one_in_twenty)) + 0.09).abs() < 0.015
 }
