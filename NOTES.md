@@ -4,9 +4,12 @@
 - **How is a member recognized?** Lists may spell one member differently, so entries are never compared across lists. The caller gives each member an identity, such as a registration number, and two draws are one member when their identities are equal byte for byte.
 - **Which contact is charged when two lists' costs differ?** The one that was recorded first, since that's the one that had to be made.
 - **What if a recognition was a mistake?** Reopening it brings the refunded charge back, even if the refund has been spent since. That's the only way to go over the budget. Refusing would leave the mistake in the totals.
+- **Is a member that won't answer ever recognized?** Today only a report identifies a member, so one that refuses is charged for each list that it's drawn from, even if the caller knows that it's the same one. The alternative is to let `:no_answer` carry an identity, and refund the later draws.
+- **Must a survey outlive the program?** Today it can't be saved. A caller whose fieldwork takes weeks has to keep its random numbers and calls, and replay them in order.
 - **Whose variance is lowered?** That of one figure, which the caller has to pick, since the shares that suit one can be poor for another. The same shares then serve every figure, so that the parts add up to the totals.
 - **Should a standard error allow for members that the sample missed?** Today it's the usual estimate from the answers alone. With any weighting, an interval built on it can miss the truth in half of all surveys or more (README.md has the figures). The alternative is to add one imagined answer to each list, as unlike the others as it can be. In a trial on the count, intervals then held in 96 to 100% of surveys, but were from 4% too wide in ordinary towns to 15 times too wide in the worst.
 - **Should tuning be refused, or fall back, with only a handful of answers?** Today it's done as asked, and can then be much less steady than an even split (README.md has the figures). That's why rule 6 asks for ten answers. The alternative is to keep the shares by sampling rate below some count, and lose the gains that small samples sometimes have.
+- **How far should a plan trust a pilot?** Today it allows that any list may hide members as large as another's, so it can leave a short list of giants partly undrawn. In one trial, trusting the pilot more cut the error to a twentieth. In another, where a big list's pilot missed a rare measure, it raised the error by 40 to 50%.
 - **Should the pilot's answers count in a total that they planned?** Today they do, which wastes no contact but biases a rare measure downward. The alternative is to weight each round by an amount that's fixed beforehand.
 
 ## Rules that must always hold
@@ -21,6 +24,7 @@
 - A plan gives every list one draw before any gets a second, and a second, if the money left can buy it, before any gets more. It's refused if the amount can't cover the first ones.
 - A plan draws a free list whole, and keeps the money that can't buy another draw.
 - `plan_from_findings` credits each list with one more answer that varies like the average list, so a list with few answers can get more than one that has varied more. Lists with nothing left to draw aren't in that average.
+- While there's a debt, every plan and round is refused, even a free one.
 - A draw that gets no answer, or finds an ineligible entry, is still paid for.
 - Totals need one answer from each list that has entries. Standard errors need two, unless the list has only one entry.
 - Lists, measures and the entries of one list must have distinct names, and a member's identity can't be blank.
