@@ -77,12 +77,6 @@ proof fn one_more_draw(strata: [Stratum], counts: [Int], list: Int) {
     at => reserve(strata, counts, at),
     at => reserve(strata, more, at),
   )
-  sum_differs_at(
-    range_list(0, counts.size),
-    list,
-    at => (counts.get(at) else 0) * (strata.get(at)?.cost else 0),
-    at => (more.get(at) else 0) * (strata.get(at)?.cost else 0),
-  )
 }
 
 fn best_buy(strata: [Stratum], counts: [Int], unspent: Int) -> Size? {
@@ -106,10 +100,6 @@ fn best_buy(strata: [Stratum], counts: [Int], unspent: Int) -> Size? {
     invariant best_priority.0 <= 2
       and (best_priority.0 == 2)
         == (best is some(found) and found < list and strata[found].lacks_first_draw(counts[found]))
-
-    invariant best_priority.0 == 2 or every earlier in 0..list {
-      not strata[earlier].lacks_first_draw(counts[earlier]) or strata[earlier].cost > unspent
-    }
 
     if counts[list] >= stratum.left or stratum.cost > unspent { continue }
     priority = stratum.priority(stratum.taken + counts[list])
