@@ -8,7 +8,7 @@
 - **Must a survey outlive the program?** Today it can't be saved. A caller whose fieldwork takes weeks has to keep its random numbers and calls, and replay them in order.
 - **Whose variance is lowered?** That of one figure, which the caller has to pick, since the shares that suit one can be poor for another. The same shares then serve every figure, so that the parts add up to the totals.
 - **Should a standard error allow for members that the sample missed?** Today it's the usual estimate from the answers alone. With any weighting, an interval built on it can miss the truth in half of all surveys or more (README.md has the figures). The alternative is to add one imagined answer to each list, as unlike the others as it can be. In a trial on the count, intervals then held in 96 to 100% of surveys, but were from 4% too wide in ordinary towns to 15 times too wide in the worst.
-- **Should tuning be refused, or fall back, with only a handful of answers?** Today it's done as asked, and can then be much less steady than an even split (README.md has the figures). That's why rule 6 asks for ten answers. The alternative is to keep the shares by sampling rate below some count, and lose the gains that small samples sometimes have.
+- **Should tuning be refused, or fall back, with few answers for the number of lists?** Today it's done as asked, and can then be much less steady than an even split (README.md has the figures). That's why rule 6 has its limits. The alternative is to keep the shares by sampling rate below some count, and lose the gains that small samples sometimes have.
 - **How far should a plan trust a pilot?** Today it allows that any list may hide members as large as another's, so it can leave a short list of giants partly undrawn. In one trial, trusting the pilot more cut the error to a twentieth. In another, where a big list's pilot missed a rare measure, it raised the error by 40 to 50%.
 - **Should the pilot's answers count in a total that they planned?** Today they do, which wastes no contact but biases a rare measure downward. The alternative is to weight each round by an amount that's fixed beforehand.
 
@@ -18,7 +18,7 @@
 3. Contradictory reports are flagged, and I get no totals until they're settled.
 4. No draw takes me over my budget.
 5. Every entry of a list has the same chance of being drawn, and none is drawn twice.
-6. Over many surveys, the total that I tune the shares for is steadier than with an even split where that split is poor, and only a little less steady where it's good, if each list has ten answers or more. No single survey is sure to come out closer.
+6. Over many surveys, the total that I tune the shares for is steadier than with an even split where that split is poor, and only a little less steady where it's good, given up to five lists and ten answers or more from each. No single survey is sure to come out closer.
 
 ## Other rules
 - A plan gives every list one draw before any gets a second, and a second, if the money left can buy it, before any gets more. It's refused if the amount can't cover the first ones.

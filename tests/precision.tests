@@ -93,6 +93,7 @@ test "tuning the count loses as much as README.md says where the lists nearly co
     ([0.9, 0.9], [30, 30], 1.07),
     ([0.95, 0.95, 0.95, 0.95, 0.95], [10, 10, 10, 10, 10], 1.08),
     ([0.95, 0.95, 0.95, 0.95, 0.95], [3, 3, 3, 3, 3], 1.42),
+    (List.filled(8, 0.95), List.filled(8, 10), 1.3),
   )
 
   expect (error_ratios(chances, plan).0 - ratio).abs() < 0.03

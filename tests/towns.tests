@@ -52,7 +52,7 @@ pub fn repeat_survey(
   weightings: [Weighting],
   repeats: Int,
 ) -> List<List<Totals>> {
-  fresh = new_survey(clubs, "abcde".first_bytes(plan.size), plan.sum())
+  fresh = new_survey(clubs, "abcdefgh".first_bytes(plan.size), plan.sum())
   var rng = random.new(2), totals = weightings.map(_ => List<Totals>())
   for _ in 0..repeats {
     var survey = copy fresh
