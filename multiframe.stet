@@ -48,6 +48,8 @@ pub data Report {
 
 pub type Outcome =
   | answered(Report)
+  // The entry is this member, which wouldn't answer.
+  | declined(Text)
   // The entry is a member that has answered already, and it wasn't asked again.
   | same_as(Text)
   // The entry isn't part of the population, like a club that has closed. It counts as nobody.
@@ -60,7 +62,7 @@ spec fn Outcome.is_member_of(self, row: Row) -> Bool {
   match self {
     :answered(report) => row.member() == report.member
     :same_as(member) => row.member() == member
-    :ineligible | :no_answer => false
+    :declined(_) | :ineligible | :no_answer => false
   }
 }
 
@@ -364,7 +366,7 @@ pub fn Survey.record(edit self, id: Int, outcome: Outcome) fails Problem {
     match outcome {
       :answered(_) | :same_as(_) => outcome.is_member_of(@ledger.rows[id])
       :ineligible => @ledger.rows[id].status is :ineligible
-      :no_answer => @ledger.rows[id].status is :no_answer
+      :declined(_) | :no_answer => @ledger.rows[id].status is :no_answer
     }
   }
 
@@ -399,7 +401,7 @@ pub fn Survey.record(edit self, id: Int, outcome: Outcome) fails Problem {
       @ledger.identify(id, member)
     }
     :ineligible => @ledger.mark_ineligible(id)
-    :no_answer => @ledger.mark_no_answer(id)
+    :declined(_) | :no_answer => @ledger.mark_no_answer(id)
   }
 }
 
@@ -407,7 +409,7 @@ spec fn Survey.can_record(self, outcome: Outcome) -> Bool {
   match outcome {
     :answered(report) => @is_well_formed(report)
     :same_as(member) => @ledger.has_reached(member)
-    :ineligible | :no_answer => true
+    :declined(_) | :ineligible | :no_answer => true
   }
 }
 

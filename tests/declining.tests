@@ -1,0 +1,74 @@
+// Members that won't answer, but whose identity is known.
+import multiframe { Outcome, Report, Survey }
+import ./helpers { answer, chess_club, is_near, readme_example, town_chess }
+
+const both: List<Text> = ["council", "library"]
+
+fn declined_and_recognized() -> Survey {
+  var survey = readme_example()
+  survey.record(chess_club, :declined("chess"))
+  survey.record(town_chess, :same_as("chess"))
+  survey
+}
+
+// Choir stands for all four of the council's entries, and Poets for the library's three.
+fn expect_totals_without_chess(survey: Survey) {
+  findings = survey.estimate(:even)
+  people = findings.total.measures["people"]
+  expect findings.total.members.value == 7.0 and people.value == 187.0
+  expect findings.total.seen == 2 and findings.overlaps.is_empty()
+  expect findings.total.members.standard_error is none and people.standard_error is none
+}
+
+fn expect_totals_with_chess(survey: Survey) {
+  findings = survey.estimate(:even)
+  expect findings.total.members.value == 5.25 and findings.total.measures["people"].value == 135.5
+  expect findings.total.seen == 3 and findings.overlaps.size == 1
+  expect findings.overlaps[0].totals.members.value == 1.75
+  for totals in [findings.total, findings.overlaps[0].totals] {
+    expect totals.members.standard_error is some(error) and is_near(error * error, 0.6875)
+  }
+}
+
+test "a member that declined is paid for once when it's recognized" {
+  survey = declined_and_recognized()
+  expect survey.spent() == 18 and survey.remaining() == 8
+  expect_totals_without_chess(survey)
+}
+
+test "a member that declines twice is charged for the draw that was recorded first" {
+  var survey = readme_example()
+  survey.record(town_chess, :declined("chess"))
+  survey.record(chess_club, :declined("chess"))
+  expect survey.spent() == 21
+  expect_totals_without_chess(survey)
+}
+
+test "reopening a member that declined takes back its refund, and forgets it" {
+  var survey = declined_and_recognized()
+  survey.reopen(each(town_chess, chess_club))
+  expect survey.waiting().map(draw => draw.entry) == ["Chess Club", "Town Chess"]
+  expect survey.spent() == 26
+  expect survey.record(chess_club, :declined(each("", " "))) fails :blank_member
+  expect survey.record(chess_club, :same_as("chess")) fails :unknown_member("chess")
+}
+
+test "a report counts for all of a member's draws, whether it came before a refusal or after" {
+  outcomes = [(chess_club, Outcome.declined("chess")), (town_chess, answer("chess", both, [24.0]))]
+  (first, spent) = each((0, 18), (1, 21))
+  var survey = readme_example()
+  for (id, outcome) in [outcomes[first], outcomes[1 - first]] { survey.record(id, outcome) }
+  expect survey.spent() == spent
+  expect_totals_with_chess(survey)
+}
+
+test "a member can't deny an entry at which it declined" {
+  var survey = readme_example()
+  survey.record(chess_club, :declined("chess"))
+  survey.record(town_chess, answer("chess", ["library"], [24.0]))
+  expect survey.conflicts() == [:entry_denied("chess", "council")]
+  expect survey.estimate(:even) fails :unsettled(_)
+  survey.settle(Report { member: "chess", lists: both, values: [24.0] })
+  expect survey.spent() == 18
+  expect_totals_with_chess(survey)
+}
