@@ -61,8 +61,8 @@ pub type Outcome =
 spec fn Outcome.is_member_of(self, row: Row) -> Bool {
   match self {
     :answered(report) => row.member() == report.member
-    :same_as(member) => row.member() == member
-    :declined(_) | :ineligible | :no_answer => false
+    :declined(member) | :same_as(member) => row.member() == member
+    :ineligible | :no_answer => false
   }
 }
 
@@ -364,9 +364,9 @@ pub fn Survey.record(edit self, id: Int, outcome: Outcome) fails Problem {
 
   claim if succeeds {
     match outcome {
-      :answered(_) | :same_as(_) => outcome.is_member_of(@ledger.rows[id])
+      :answered(_) | :declined(_) | :same_as(_) => outcome.is_member_of(@ledger.rows[id])
       :ineligible => @ledger.rows[id].status is :ineligible
-      :declined(_) | :no_answer => @ledger.rows[id].status is :no_answer
+      :no_answer => @ledger.rows[id].status is :no_answer
     }
   }
 
@@ -408,8 +408,9 @@ pub fn Survey.record(edit self, id: Int, outcome: Outcome) fails Problem {
 spec fn Survey.can_record(self, outcome: Outcome) -> Bool {
   match outcome {
     :answered(report) => @is_well_formed(report)
+    :declined(member) => not member.is_blank()
     :same_as(member) => @ledger.has_reached(member)
-    :declined(_) | :ineligible | :no_answer => true
+    :ineligible | :no_answer => true
   }
 }
 

@@ -16,6 +16,7 @@ pub type Problem =
   | unknown_draw(Int)
   | already_recorded(Int)
   | unknown_member(Text)
+  | no_report(Text)
   | blank_member
   | unknown_list(Text)
   | wrong_number_of_values(Int)
@@ -43,6 +44,7 @@ pub Problem is Shown {
       :unknown_draw(id) => "no draw has the id {id}"
       :already_recorded(id) => "draw {id} has been recorded already"
       :unknown_member(member) => "no contact has reached {member}"
+      :no_report(member) => "{member} hasn't answered, so it has no report to settle"
       :blank_member => "a report must say which member it's from"
       :unknown_list(list) => "no list is named {list}"
       :wrong_number_of_values(needed) => "each measure needs one value, {needed} in all"

@@ -1,6 +1,8 @@
 // Members that won't answer, but whose identity is known.
-import multiframe { Outcome, Report, Survey }
-import ./helpers { answer, chess_club, is_near, readme_example, town_chess }
+import multiframe { Outcome, Report, Survey, Weighting }
+import ./helpers {
+  answer, chess_club, draw_in_order, is_near, numbered, readme_example, town_chess,
+}
 
 const both: List<Text> = ["council", "library"]
 
@@ -44,6 +46,13 @@ test "a member that declines twice is charged for the draw that was recorded fir
   expect_totals_without_chess(survey)
 }
 
+test "a member that has only declined can't be settled" {
+  var survey = declined_and_recognized()
+  report = Report { member: "chess", lists: both, values: [24.0] }
+  expect survey.settle(report) fails :no_report("chess")
+  expect survey.reports("chess").is_empty()
+}
+
 test "reopening a member that declined takes back its refund, and forgets it" {
   var survey = declined_and_recognized()
   survey.reopen(each(town_chess, chess_club))
@@ -71,4 +80,45 @@ test "a member can't deny an entry at which it declined" {
   survey.settle(Report { member: "chess", lists: both, values: [24.0] })
   expect survey.spent() == 18
   expect_totals_with_chess(survey)
+}
+
+type Club = Int where 0 <= it < 8
+
+// A draw leads to a club, which may refuse. Club n has n * n people, and four entries in each list.
+data Call { club: Club, is_refused: Bool }
+
+// Makes four draws from each list. A refusal is recorded under the club's identity, or else as it
+// should count: as an answer if the club answers some other call, and otherwise as no answer.
+fn surveyed(calls: [Call; 8], records_identity: Bool) -> Survey {
+  var survey = Survey.new([numbered("a", 90, 1), numbered("b", 40, 2)], 100, ["people"])
+  for draw in draw_in_order(edit survey, [4, 4]) {
+    club = calls[draw.id].club
+    if calls[draw.id].is_refused and records_identity {
+      survey.record(draw.id, :declined("club {club}"))
+    } else if calls.any(call => call.club == club and not call.is_refused) {
+      lists = List<Text>.filled(4, "a") + List<Text>.filled(4, "b")
+      survey.record(draw.id, answer("club {club}", lists, [F64(club * club)]))
+    } else {
+      survey.record(draw.id, :no_answer)
+    }
+  }
+
+  survey
+}
+
+test "in plans and totals, a refusal counts as its member's report, or else as no answer" (
+  calls: [Call; 8],
+) {
+  survey = surveyed(calls, true)
+  plain = surveyed(calls, false)
+  expect survey.plan(20) == plain.plan(20)
+  _ = plain.estimate(:even) catch :no_answers(_) {
+    expect survey.estimate(:even) fails :no_answers(_)
+    return
+  }
+
+  expect survey.plan_from_findings(20, "people") == plain.plan_from_findings(20, "people")
+  for weighting in [Weighting.even, :by_sampling_rate, :best_for_count, :best_for("people")] {
+    expect survey.estimate(weighting) == plain.estimate(weighting)
+  }
 }

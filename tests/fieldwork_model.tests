@@ -21,6 +21,7 @@ fn Claimed.names(self) -> List<Text> { List<Text>.filled(@a, "a") + List<Text>.f
 type Step =
   | draw(Directory)
   | report(Pick, Club, Claimed)
+  | decline(Pick, Club)
   | recognize(Pick, Club)
   | close(Pick, Bool)
   | settle(Club, Claimed)
@@ -35,6 +36,12 @@ fn Notebook.waiting(self) -> List<Int> {
 }
 
 fn Notebook.has_met(self, club: Club) -> Bool { @calls.any(call => call.club == club) }
+fn Notebook.has_heard_from(self, club: Club) -> Bool { @said.any(line => line.0 == club) }
+
+// A call to a club counts once the club has said something, on that call or any other.
+fn Notebook.answers(self) -> List<Call> {
+  @calls.filter(call => call.is_ineligible or (call.club is some(club) and @has_heard_from(club)))
+}
 
 // One contact for each club, and one for each draw that isn't known to be a club.
 fn Notebook.bill(self) -> Int {
@@ -89,7 +96,7 @@ fn Notebook.conflicts(self) -> List<Conflict> {
   for directory in Directory.all {
     calls = @calls.filter(call => @drawn[call.id] == directory)
     var claimants = List<Text>()
-    var entries_needed = calls.count(call => call.is_ineligible or call.club is not none)
+    var entries_needed = @answers().count(call => @drawn[call.id] == directory)
     for club in Club.all {
       [claimed] = @accounts(club) else continue
       undrawn = claimed.names().count(name => name == directory.name)
@@ -146,6 +153,10 @@ fn apply(step: Step, edit survey: Survey, edit notebook: Notebook) {
       notebook.calls.push(Call { id, club })
       notebook.said.push((club, claimed))
     }
+    :decline(pick, club) => if picked(waiting, pick) is some(id) {
+      survey.record(id, :declined(club.name))
+      notebook.calls.push(Call { id, club })
+    }
     :recognize(pick, club) => if picked(waiting, pick) is some(id) {
       if notebook.has_met(club) {
         survey.record(id, :same_as(club.name))
@@ -160,10 +171,12 @@ fn apply(step: Step, edit survey: Survey, edit notebook: Notebook) {
     }
     :settle(club, claimed) => {
       report = Report { member: club.name, lists: claimed.names() }
-      if notebook.has_met(club) {
+      if notebook.has_heard_from(club) {
         survey.settle(report)
         notebook.said.retain(line => line.0 != club)
         notebook.said.push((club, claimed))
+      } else if notebook.has_met(club) {
+        expect survey.settle(report) fails :no_report(_)
       } else {
         expect survey.settle(report) fails :unknown_member(_)
       }
@@ -182,7 +195,7 @@ fn apply(step: Step, edit survey: Survey, edit notebook: Notebook) {
 // Gives up on the waiting draws, and asks for totals, whatever has been settled or reopened.
 fn expect_totals(take survey: Survey, notebook: Notebook) {
   for id in notebook.waiting() { survey.record(id, :no_answer) }
-  answers = notebook.calls.filter(call => call.club is not none or call.is_ineligible)
+  answers = notebook.answers()
   for weighting in [Weighting.even, :by_sampling_rate, :best_for_count] {
     if not notebook.could_be_true() {
       expect survey.estimate(weighting) fails :unsettled(_)
@@ -190,7 +203,7 @@ fn expect_totals(take survey: Survey, notebook: Notebook) {
       expect survey.estimate(weighting) fails :no_answers(_)
     } else {
       total = survey.estimate(weighting).total
-      expect total.seen == Club.all.count(club => notebook.has_met(club))
+      expect total.seen == Club.all.count(club => notebook.has_heard_from(club))
 
       // Whatever was found, the next round can be planned, unless there's a debt.
       expect survey.remaining() < 0 or survey.plan_from_findings(survey.remaining()).size == 2
