@@ -4,7 +4,6 @@
 - **How is a member recognized?** Lists may spell one member differently, so entries are never compared across lists. The caller gives each member an identity, such as a registration number, and two draws are one member when their identities are equal byte for byte.
 - **Which contact is charged when two lists' costs differ?** The one that was recorded first, since that's the one that had to be made.
 - **What if a recognition was a mistake?** Reopening it brings the refunded charge back, even if the refund has been spent since. That's the only way to go over the budget. Refusing would leave the mistake in the totals.
-- **Is a member that won't answer ever recognized?** Today only a report identifies a member, so one that refuses is charged for each list that it's drawn from, even if the caller knows that it's the same one. The alternative is to let `:no_answer` carry an identity, and refund the later draws.
 - **Must a survey outlive the program?** Today it can't be saved. A caller whose fieldwork takes weeks has to keep its random numbers and calls, and replay them in order.
 - **Whose variance is lowered?** That of one figure, which the caller has to pick, since the shares that suit one can be poor for another. The same shares then serve every figure, so that the parts add up to the totals.
 - **Should a standard error allow for members that the sample missed?** Today it's the usual estimate from the answers alone. With any weighting, an interval built on it can miss the truth in half of all surveys or more (README.md has the figures). The alternative is to add one imagined answer to each list, as unlike the others as it can be. In a trial on the count, intervals then held in 96 to 100% of surveys, but were from 4% too wide in ordinary towns to 15 times too wide in the worst.
@@ -14,7 +13,7 @@
 
 ## Rules that must always hold
 1. Nobody is counted double: for every overlap, the shares given to its lists add up to exactly one, and none is negative.
-2. A member drawn from two lists is charged for one contact once recognized.
+2. A member drawn from two lists is charged for one contact once recognized, whether or not it answers.
 3. Contradictory reports are flagged, and I get no totals until they're settled.
 4. No draw takes me over my budget.
 5. Every entry of a list has the same chance of being drawn, and none is drawn twice.
@@ -25,7 +24,8 @@
 - A plan draws a free list whole, and keeps the money that can't buy another draw.
 - `plan_from_findings` credits each list with one more answer that varies like the average list, so a list with few answers can get more than one that has varied more. Lists with nothing left to draw aren't in that average.
 - While there's a debt, every plan and round is refused, even a free one.
-- A draw that gets no answer, or finds an ineligible entry, is still paid for.
+- A draw that gets no answer and no identity, or finds an ineligible entry, is still paid for.
+- While a member has only declined, its draws count as no answer in conflicts too, so another member may claim those entries.
 - Totals need one answer from each list that has entries. Standard errors need two, unless the list has only one entry.
 - Lists, measures and the entries of one list must have distinct names, and a member's identity can't be blank.
 - Two reports agree only if their values are exactly equal. A report that differs from an earlier settlement is a new conflict.

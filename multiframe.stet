@@ -48,16 +48,17 @@ pub data Report {
 
 pub type Outcome =
   | answered(Report)
-  // The entry is this member, which wouldn't answer.
+  // The entry is this member, which wouldn't answer. That counts as `no_answer` unless the member
+  // reports at another of its draws.
   | declined(Text)
-  // The entry is a member that has answered already, and it wasn't asked again.
+  // The entry is a member that has answered or declined already, and it wasn't asked again.
   | same_as(Text)
   // The entry isn't part of the population, like a club that has closed. It counts as nobody.
   | ineligible
   // Nothing was learned. The entries that did answer stand in for this one.
   | no_answer
 
-// Whether this outcome names the member that the row's draw reached.
+// Whether this outcome names the member that the row's draw led to.
 spec fn Outcome.is_member_of(self, row: Row) -> Bool {
   match self {
     :answered(report) => row.member() == report.member
@@ -88,8 +89,11 @@ pub type Survey {
   // Each draw is of one of its list's entries, at that list's price.
   claim every row in @ledger.rows { row.list < @sources.size and @sources[row.list].gave(row) }
 
-  // Every member that was reached has a report, and nobody else has.
-  claim every member: Text { @profiles.has(member) == @ledger.has_reached(member) }
+  // Every report is from a member that some draw led to.
+  claim every member: Text {
+    if @profiles.has(member) { @ledger.has_identified(member) }
+  }
+
   claim every _, versions in @profiles { versions.size > 0 }
 
   // Reports that agree are kept as one, in whatever order they named their lists.
@@ -237,7 +241,9 @@ fn Survey.divide(self, amount: Int, variances: [F64]) -> List<Int> fails Problem
   @check_affordable(money(amount))
   strata = List.filled_by(@sources.size, list => Stratum {
     size: @sources[list].urn.entries.size,
-    taken: @ledger.rows.count(row => row.list == list and row.status is not :no_answer),
+    taken: @ledger.rows.count(
+      row => row.list == list and (row.status is :waiting or row.is_answered(@profiles))
+    ),
     left: @sources[list].urn.left(),
     cost: @sources[list].cost,
     variance: variances[list],
@@ -337,7 +343,7 @@ spec fn Survey.has_first_draws_in_hand(self) -> Bool {
 
 // The draws that have answered or still may.
 spec fn Survey.sample_size(self, list: Int) -> Int {
-  @ledger.rows.count(row => row.list == list and row.status is not :no_answer)
+  @ledger.rows.count(row => row.list == list and not row.is_silent(@profiles))
 }
 
 spec fn Survey.times_drawn(self, list: Int) -> Int { @ledger.rows.count(row => row.list == list) }
@@ -355,7 +361,7 @@ pub fn Survey.waiting(self) -> List<Draw> {
   draws
 }
 
-// Records what came of a draw. If it reached a member that's known already, it's refunded.
+// Records what came of a draw. If it led to a member that's known already, it's refunded.
 pub fn Survey.record(edit self, id: Int, outcome: Outcome) fails Problem {
   claim if succeeds {
     is_repeat = (old @ledger.rows).any(row => outcome.is_member_of(row))
@@ -396,12 +402,16 @@ pub fn Survey.record(edit self, id: Int, outcome: Outcome) fails Problem {
       @profiles.get_or_insert(report.member, []).push_unique(profile)
       @ledger.identify(id, report.member)
     }
+    :declined(member) => {
+      check_identity(member)
+      @ledger.identify(id, member)
+    }
     :same_as(member) => {
-      if not @profiles.has(member) { fail :unknown_member(member) }
+      if not @ledger.knows(member) { fail :unknown_member(member) }
       @ledger.identify(id, member)
     }
     :ineligible => @ledger.mark_ineligible(id)
-    :declined(_) | :no_answer => @ledger.mark_no_answer(id)
+    :no_answer => @ledger.mark_no_answer(id)
   }
 }
 
@@ -409,7 +419,7 @@ spec fn Survey.can_record(self, outcome: Outcome) -> Bool {
   match outcome {
     :answered(report) => @is_well_formed(report)
     :declined(member) => not member.is_blank()
-    :same_as(member) => @ledger.has_reached(member)
+    :same_as(member) => @ledger.has_identified(member)
     :ineligible | :no_answer => true
   }
 }
@@ -464,7 +474,7 @@ pub fn Survey.reports(self, member: Str) -> List<Report> {
 // Replaces a member's reports with the one that you've decided is right. If that still contradicts
 // the draws, the member is still flagged.
 pub fn Survey.settle(edit self, report: Report) fails Problem {
-  claim succeeds == (@ledger.has_reached(report.member) and @is_well_formed(report))
+  claim succeeds == ((old @profiles).has(report.member) and @is_well_formed(report))
   claim if succeeds {
     @profiles[report.member] is [profile] and @is_stored_as(report, profile)
   }
@@ -472,12 +482,13 @@ pub fn Survey.settle(edit self, report: Report) fails Problem {
   claim keeps_others(old @profiles, @profiles, report.member)
   claim identical(@ledger, old @ledger)
 
-  if not @profiles.has(report.member) { fail :unknown_member(report.member) }
+  if not @ledger.knows(report.member) { fail :unknown_member(report.member) }
+  if not @profiles.has(report.member) { fail :no_report(report.member) }
   @profiles[report.member] = [@profile_from(report)]
 }
 
 // Undoes `record`, as when an answer comes late or two members were taken for one. If the draw
-// reached a member, its reports are dropped, and all of its draws wait to be recorded again.
+// led to a member, its reports are dropped, and all of its draws wait to be recorded again.
 pub fn Survey.reopen(edit self, id: Int) fails Problem {
   claim succeeds == (0 <= id < @ledger.rows.size)
   claim if succeeds { @ledger.rows[id].status is :waiting }
@@ -489,7 +500,7 @@ pub fn Survey.reopen(edit self, id: Int) fails Problem {
   }
 
   claim if succeeds and (old @ledger.rows)[id].member() is some(member) {
-    not @ledger.has_reached(member) and keeps_others(old @profiles, @profiles, member)
+    not @ledger.has_identified(member) and keeps_others(old @profiles, @profiles, member)
   } else {
     identical(@profiles, old @profiles)
   }
@@ -510,7 +521,7 @@ spec fn Survey.is_finished(self) -> Bool {
     and @is_consistent()
     and every list, source in @sources {
       source.urn.entries.is_empty()
-        or @ledger.rows.any(row => row.list == list and row.status is not :no_answer)
+        or @ledger.rows.any(row => row.list == list and not row.is_silent(@profiles))
     }
 }
 
@@ -573,7 +584,7 @@ fn Survey.finished_sample(self) -> Sample fails Problem {
   var lists = List<ListSample>()
   for list, source in @sources {
     size = source.urn.entries.size
-    answered = @ledger.rows.count(row => row.list == list and row.is_answered())
+    answered = @ledger.rows.count(row => row.list == list and row.is_answered(@profiles))
     if answered == 0 and size > 0 { fail :no_answers(source.name) }
     ineligible = @ledger.rows.count(row => row.list == list and row.status is :ineligible)
     lists.push(ListSample { size, answered, ineligible })
@@ -590,8 +601,7 @@ fn Survey.profile_from(self, report: Report) -> Profile fails Problem {
     @is_stored_as(report, result) and result.is_normal(@sources.size)
   }
 
-  // Otherwise all the members whose identity was left out would be taken for one.
-  if report.member.is_blank() { fail :blank_member }
+  check_identity(report.member)
   if report.values.size != @measures.size { fail :wrong_number_of_values(@measures.size) }
   if report.values.find_where(value => not value.is_finite()) is some(at) {
     fail :not_finite(@measures[at])
@@ -633,6 +643,11 @@ fn Survey.draw_with_id(self, id: Size) -> Draw {
 }
 
 fn money(amount: Int) -> Money fails Problem { Money.of(amount) else fail :negative_amount(amount) }
+
+// Without this, all the members whose identity was left out would be taken for one.
+fn check_identity(member: Str) fails Problem {
+  if member.is_blank() { fail :blank_member }
+}
 
 fn first_repeat(names: [Text]) -> Text? {
   claim (result is none) == names.all_distinct(name => name)

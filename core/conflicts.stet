@@ -75,7 +75,7 @@ pub fn list_conflicts(
     }
   }
 
-  identified = rows.count(row => row.list == list and row.is_answered())
+  identified = rows.count(row => row.list == list and row.is_answered(profiles))
   if unmatched_claims > size - identified { conflicts.push(:too_many_claims(name, claimants)) }
   conflicts
 }
@@ -111,7 +111,9 @@ spec fn owns_its_draws(member: Text, versions: [Profile], list: Int, rows: [Row]
 // Whether the list's unidentified entries are enough for those that members claim, beyond the ones
 // that led to them.
 pub spec fn has_room(list: Int, size: Int, rows: [Row], profiles: Profiles) -> Bool {
-  identified = rows.count(row => row.list == list and row.status is not :waiting | :no_answer)
+  identified = rows.count(
+    row => row.list == list and row.status is not :waiting and not row.is_silent(profiles)
+  )
   claimed = profiles.entry_list().sum(entry => undrawn_entries(entry.key, entry.value, list, rows))
   identified + claimed <= size
 }

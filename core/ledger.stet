@@ -1,7 +1,9 @@
-// Every draw that has been made, whom it reached, and what it has cost.
+// Every draw that has been made, whom it led to, and what it has cost.
 
-// Of the draws that reach one member, the first to be recorded is the contact, and the others are
-// repeats.
+import ./profiles { Profiles }
+
+// Of the draws that lead to one member, the first to be recorded is the contact, and the others are
+// repeats, whether or not the member answered.
 pub type Status = waiting | no_answer | ineligible | contact(Text) | repeat(Text)
 
 // A draw's id is the position of its row. `list` is a position among the survey's lists.
@@ -13,7 +15,7 @@ pub type Ledger { pub readonly rows: List<Row>, pub readonly spent: Int, contact
   // Every draw is paid for but the repeats.
   claim @spent == @rows.sum(row => if row.status is :repeat(_) { 0 } else { row.cost })
 
-  // So a member is charged for exactly one contact, however many draws reached it.
+  // So a member is charged for exactly one contact, however many draws led to it.
   claim every member: Text {
     @rows.count(row => row.is_contact_with(member)) == if @contacted.has(member) { 1 } else { 0 }
   }
@@ -45,18 +47,35 @@ pub fn Row.member(self) -> Str? {
   }
 }
 
-// Whether it's known whose entry this is, even if that's nobody's.
-pub fn Row.is_answered(self) -> Bool { @status is :contact(_) | :repeat(_) | :ineligible }
+// Whether the entry is known to be nobody's, or its member has a report, from any of its draws.
+pub fn Row.is_answered(self, profiles: Profiles) -> Bool {
+  match @status {
+    :contact(member) | :repeat(member) => profiles.has(member)
+    :ineligible => true
+    :waiting | :no_answer => false
+  }
+}
+
+// Whether the draw was recorded, and counts as no answer.
+pub spec fn Row.is_silent(self, profiles: Profiles) -> Bool {
+  @status is :no_answer or (@member() is some(member) and not profiles.has(member))
+}
 
 spec fn Row.is_contact_with(self, member: Text) -> Bool {
   @status is :contact(reached) and reached == member
 }
 
-pub spec fn Ledger.has_reached(self, member: Text) -> Bool {
+pub spec fn Ledger.has_identified(self, member: Text) -> Bool {
   @rows.any(row => row.member() == member)
 }
 
 pub fn Ledger.new() -> Ledger { Ledger { rows: [], spent: 0, contacted: Set() } }
+
+pub fn Ledger.knows(self, member: Str) -> Bool {
+  claim result == @has_identified(member)
+
+  @contacted.has(member)
+}
 
 // Charges for a new draw, and returns its id.
 pub fn Ledger.add(edit self, list: Size, take entry: Text, cost: Money) -> Size {
@@ -67,7 +86,7 @@ pub fn Ledger.add(edit self, list: Size, take entry: Text, cost: Money) -> Size 
   @rows.size - 1
 }
 
-// Notes whom a draw reached, and refunds it if that member has been paid for already.
+// Notes whom a draw led to, and refunds it if that member has been paid for already.
 pub fn Ledger.identify(edit self, id: Size, member: Str) {
   require id < @rows.size, @rows[id].status is :waiting
 
@@ -92,7 +111,7 @@ pub fn Ledger.mark_ineligible(edit self, id: Size) {
   @rows[id].status = :ineligible
 }
 
-// Puts a draw that reached no member back to waiting.
+// Puts a draw that led to no member back to waiting.
 pub fn Ledger.reopen(edit self, id: Size) {
   require id < @rows.size, @rows[id].member() is none
 

@@ -45,7 +45,7 @@ pub Problem is Shown {
       :already_recorded(id) => "draw {id} has been recorded already"
       :unknown_member(member) => "no contact has reached {member}"
       :no_report(member) => "{member} hasn't answered, so it has no report to settle"
-      :blank_member => "a report must say which member it's from"
+      :blank_member => "a member's identity can't be blank"
       :unknown_list(list) => "no list is named {list}"
       :wrong_number_of_values(needed) => "each measure needs one value, {needed} in all"
       :not_finite(measure) => "the value for {measure} isn't finite"

@@ -39,7 +39,8 @@ pub fn group_by_domain(rows: [Row], profiles: Profiles) -> List<Domain> {
   var domains = Map<List<Size>, Domain>()
   for row in rows {
     member = row.member() else continue
-    some([profile]) = profiles.get(member) else panic("a settled member has one profile")
+    versions = profiles.get(member) else continue  // It has only declined.
+    [profile] = versions else panic("a settled member has one profile")
     var lists = copy profile.lists
     lists.dedup()
     slot = lists.find(row.list) else panic("a settled member is in each list that led to it")
