@@ -1,15 +1,9 @@
 # Notes
 
 ## Open questions about the spec
-- **How is a member recognized?** Lists may spell one member differently, so entries are never compared across lists. The caller gives each member an identity, such as a registration number, and two draws are one member when their identities are equal byte for byte.
-- **Which contact is charged when two lists' costs differ?** The one that was recorded first, since that's the one that had to be made.
-- **What if a recognition was a mistake?** Reopening it brings the refunded charge back, even if the refund has been spent since. That's the only way to go over the budget. Refusing would leave the mistake in the totals.
 - **Must a survey outlive the program?** Today it can't be saved. A caller whose fieldwork takes weeks has to keep its random numbers and calls, and replay them in order.
-- **Whose variance is lowered?** That of one figure, which the caller has to pick, since the shares that suit one can be poor for another. The same shares then serve every figure, so that the parts add up to the totals.
 - **Should a standard error allow for members that the sample missed?** Today it's the usual estimate from the answers alone. With any weighting, an interval built on it can miss the truth in half of all surveys or more (README.md has the figures). The alternative is to add one imagined answer to each list, as unlike the others as it can be. In a trial on the count, intervals then held in 96 to 100% of surveys, but were from 4% too wide in ordinary towns to 15 times too wide in the worst.
 - **Should tuning be refused, or fall back, with few answers for the number of lists?** Today it's done as asked, and can then be much less steady than an even split (README.md has the figures). That's why rule 6 has its limits. The alternative is to keep the shares by sampling rate below some count, and lose the gains that small samples sometimes have.
-- **How far should a plan trust a pilot?** Today it allows that any list may hide members as large as another's, so it can leave a short list of giants partly undrawn. In one trial, trusting the pilot more cut the error to a twentieth. In another, where a big list's pilot missed a rare measure, it raised the error by 40 to 50%.
-- **Should the pilot's answers count in a total that they planned?** Today they do, which wastes no contact but biases a rare measure downward. The alternative is to weight each round by an amount that's fixed beforehand.
 
 ## Rules that must always hold
 1. Nobody is counted double: for every overlap, the shares given to its lists add up to exactly one, and none is negative.
@@ -32,3 +26,11 @@
 - An overlap that no contacted member is in isn't listed.
 - Money is in whole units. Lists are refused if the cost of all their entries together doesn't fit in an Int.
 - Totals are refused if adding up a measure, or its standard error, overflows an F64.
+
+The owner has settled these:
+- **Identity.** Entries are never compared across lists. The caller gives each member an identity, such as a registration number, and two draws are one member when their identities are equal byte for byte.
+- **Which contact is charged.** It's the one that was recorded first, since that's the one that had to be made.
+- **Debt from reopening.** Reopening brings a refunded charge back, even if the refund has been spent since. That's the only way to go over the budget.
+- **Whose variance is lowered.** It's that of one figure, which the caller picks. The same shares then serve every figure, so that the parts add up to the totals.
+- **How far a plan trusts a pilot.** It allows that any list may hide members as large as another's, so it can leave a short list of giants partly undrawn.
+- **A pilot's answers count in the total that they planned.** That wastes no contact, but biases a rare measure downward.
