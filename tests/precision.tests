@@ -86,17 +86,37 @@ test "tuning loses little where an even split is good" {
   expect count < most and people < most
 }
 
-test "tuning the count loses as much as README.md says where the lists nearly coincide" {
+// The same ratio for the count alone, in the town that this seed makes.
+fn count_ratio(chances: [F64], plan: [Int], seed: u64) -> F64 {
+  errors = errors_by_weighting(town_by_chance(chances, seed), plan, [:even, :best_for_count], 1000)
+  counts = errors.map(all => mean_square(all.map(error => error.0)))
+  (counts[1] / counts[0]).sqrt()
+}
+
+test "tuning the count loses little where many lists nearly coincide" {
   set_time_limit(120s)
 
-  (chances, plan, ratio) = each<(List<F64>, List<Int>, F64)>(
-    ([0.9, 0.9], [30, 30], 1.07),
-    ([0.95, 0.95, 0.95, 0.95, 0.95], [10, 10, 10, 10, 10], 1.08),
-    ([0.95, 0.95, 0.95, 0.95, 0.95], [3, 3, 3, 3, 3], 1.42),
-    (List.filled(8, 0.95), List.filled(8, 10), 1.3),
+  plan = each<List<Int>>(
+    [30, 30, 30, 30, 10],
+    [100, 100, 100, 100, 30],
+    List.filled(5, 3),
+    List.filled(5, 10),
+    List.filled(8, 10),
   )
 
-  expect (error_ratios(chances, plan).0 - ratio).abs() < 0.03
+  expect count_ratio(List.filled(plan.size, 0.95), plan, each(1, 2, 3)) <= 1.05
+}
+
+test "tuning the count gains where two lists nearly coincide and one is sampled thinly" {
+  set_time_limit(120s)
+
+  expect count_ratio([0.9, 0.9], [100, 10], each(1, 2, 3)) < 0.7
+}
+
+test "tuning the count loses as much as README.md says where two lists nearly coincide" {
+  set_time_limit(120s)
+
+  expect (error_ratios([0.9, 0.9], [30, 30]).0 - 1.07).abs() < 0.03
 }
 
 // The list a has all 700 clubs. The list b has some of them, which are `scale` times as large.
