@@ -46,12 +46,16 @@ test "shares that are tuned for a figure beat an even split, and add little bias
 
 // The root mean square error with tuned shares, as a multiple of an even split's on the same
 // samples. The first is for the count, and the second for the total of people.
-fn error_ratios(chances: [F64], plan: [Int]) -> (F64, F64) {
+fn ratios_in(clubs: [Club], plan: [Int], repeats: Int) -> (F64, F64) {
   weightings = [Weighting.even, :best_for_count, :best_for("people")]
-  errors = errors_by_weighting(town_by_chance(chances, 1), plan, weightings, 2000)
+  errors = errors_by_weighting(clubs, plan, weightings, repeats)
   counts = errors.map(all => mean_square(all.map(error => error.0)))
   people = errors.map(all => mean_square(all.map(error => error.1)))
   ((counts[1] / counts[0]).sqrt(), (people[2] / people[0]).sqrt())
+}
+
+fn error_ratios(chances: [F64], plan: [Int]) -> (F64, F64) {
+  ratios_in(town_by_chance(chances, 1), plan, 2000)
 }
 
 test "tuning gains much where an even split is poor" {
@@ -105,6 +109,38 @@ test "tuning the count loses little where many lists nearly coincide" {
   )
 
   expect count_ratio(List.filled(plan.size, 0.95), plan, each(1, 2, 3)) <= 1.05
+}
+
+type ListCount = Int where 3 <= it <= 8
+
+table Coverage | chance: F64 {
+  sparse       | 0.3
+  half         | 0.5
+  most         | 0.8
+  nearly_all   | 0.95
+  all_but_few  | 0.99
+}
+
+table Effort | draws: Int {
+  least      | 2
+  few        | 5
+  several    | 10
+  many       | 30
+}
+
+// README.md has the losses that this leaves out, with two lists or with lists of unlike coverage.
+test "however many like lists there are and however they're sampled, tuning loses little" (
+  lists: ListCount,
+  coverage: Coverage,
+  efforts: [Effort; 8],
+  seed: u64,
+) {
+  set_time_limit(120s)
+
+  clubs = town_by_chance(List.filled(lists, coverage.chance), seed)
+  plan = efforts[..lists].map(effort => effort.draws)
+  (count, people) = ratios_in(clubs, plan, 300)
+  expect count <= 1.15 and people <= 1.15
 }
 
 test "tuning the count gains where two lists nearly coincide and one is sampled thinly" {
