@@ -14,10 +14,24 @@ import ./weighting { shares_by_sampling_rate }
 const least_saving = 1e-9
 const most_passes = 1000
 
-// A small sample often misses the members that only its list has. The list would then look uniform,
-// and the shares would swing further than the evidence warrants. So the model gives each list this
-// many imagined draws of such members. They steady the shares, and are never counted in a total.
+// A small sample often misses the members that few other lists have. The list would then look
+// uniform, and the shares would swing further than the evidence warrants. So the model gives each
+// list this many imagined draws of such members. They steady the shares, and are never counted in a
+// total.
 const smoothing_draws = 1.0
+
+// Which members are imagined.
+type Unseen =
+  // For shares, they have to be plausible. Where many lists nearly coincide, a member that's in
+  // just one would outweigh all the real variation, and the shares would swing to balance it.
+  | in_fewer_lists
+  // A plan allows for the worst, which is a member that the list has to count alone.
+  | in_one_list
+
+// How many fewer lists have an imagined member than the average one. This is from simulated towns.
+// Less steadies the shares too little where lists overlap moderately, and more brings back the
+// swings where they nearly coincide.
+const fewer_lists = 1.6
 
 // Values that are all the same can show a variance of this fraction of their square.
 const rounding_noise = 1e-12
@@ -38,7 +52,7 @@ data Part { list: Size, entries: F64 = 0.0, squares: F64 = 0.0 }
 // entries left to draw. That average counts as one more answer, so that a list isn't starved of
 // draws because its first few answers happened to be alike.
 pub fn variances_for_planning(sample: Sample, figure: Figure, open: [Int]) -> List<F64> {
-  variances = VarianceModel.fit(sample, figure).entry_variances()
+  variances = VarianceModel.fit_with(sample, figure, :in_one_list).entry_variances()
   total = open.sum(list => variances[list])
   if total == 0.0 { return variances.map(_ => 1.0) }
 
@@ -51,8 +65,12 @@ pub fn variances_for_planning(sample: Sample, figure: Figure, open: [Int]) -> Li
 
 // Returns a model whose shares are the best for this figure.
 pub fn VarianceModel.fit(sample: Sample, figure: Figure) -> VarianceModel {
+  VarianceModel.fit_with(sample, figure, :in_fewer_lists)
+}
+
+fn VarianceModel.fit_with(sample: Sample, figure: Figure, unseen: Unseen) -> VarianceModel {
   var model = VarianceModel.new(sample, figure)
-  model.smooth(sample.lists)
+  model.smooth(sample.lists, unseen)
   model.minimize()
   model
 }
@@ -113,7 +131,7 @@ fn pool(sample: Sample, domain: Domain, shares: Shares, figure: Figure, unit: F6
 // Adds the imagined members. Their values are like those of the list's other members, each counted
 // by the list's share of it. Otherwise huge members that another list has in hand would make them
 // huge too, and the shares would swing to balance members that aren't there.
-fn VarianceModel.smooth(edit self, samples: [ListSample]) {
+fn VarianceModel.smooth(edit self, samples: [ListSample], unseen: Unseen) {
   var listed = List.filled(@lists.size, Tally {}), owned = List.filled(@lists.size, Tally {})
   for domain in @domains {
     for slot, part in domain.parts {
@@ -131,21 +149,32 @@ fn VarianceModel.smooth(edit self, samples: [ListSample]) {
     examples = if owned[at].entries > 0.0 { owned[at] } else { listed[at] }
     if examples.entries > 0.0 {
       eligible = imagined * listed[at].entries / list.entries
-      list.total += eligible * examples.total / examples.entries
-      list.imagined_squares = eligible * examples.squares / examples.entries
+      share = unseen.share(listed[at].listings / listed[at].entries)
+      list.total += share * eligible * examples.total / examples.entries
+      list.imagined_squares = share.powi(2) * eligible * examples.squares / examples.entries
     }
 
     list.entries += imagined
   }
 }
 
-// Some of a list's entries, with the sum of their values and of their squared values.
-data Tally { entries: F64 = 0.0, total: F64 = 0.0, squares: F64 = 0.0 }
+// A list's share of an imagined member, which is split evenly among the lists that have it.
+fn Unseen.share(self, average_lists: F64) -> F64 {
+  match self {
+    :in_fewer_lists => 1.0 / max(average_lists - fewer_lists, 1.0)
+    :in_one_list => 1.0
+  }
+}
+
+// Some of a list's entries, with the sum of their values, of their squared values, and of how many
+// lists their members are in.
+data Tally { entries: F64 = 0.0, total: F64 = 0.0, squares: F64 = 0.0, listings: F64 = 0.0 }
 
 fn Tally.add(edit self, domain: DomainModel, part: Part, weight: F64) {
   @entries += weight * part.entries
   @total += weight * domain.total
   @squares += weight * part.squares
+  @listings += weight * part.entries * F64(domain.parts.size)
 }
 
 pub fn VarianceModel.shares(self) -> List<Shares> { @domains.map(domain => domain.shares) }
