@@ -149,6 +149,19 @@ test "tuning the count gains where two lists nearly coincide and one is sampled 
   expect count_ratio([0.9, 0.9], [100, 10], each(1, 2, 3)) < 0.7
 }
 
+test "a thin sample isn't given members that its list has no room for" {
+  set_time_limit(120s)
+
+  // The first list's draws show that the others have next to no clubs of their own.
+  (chances, plan, seed, most) = each<(List<F64>, List<Int>, u64, F64)>(
+    ([1.0, 0.9], [300, 10], 1, 1.5),
+    ([0.99, 0.9], [60, 10], 1, 1.25),
+    ([0.99, 0.99, 0.99], [30, 5, 10], 12, 1.15),
+  )
+
+  expect count_ratio(chances, plan, seed) < most
+}
+
 test "tuning the count loses as much as README.md says where two lists nearly coincide" {
   set_time_limit(120s)
 
