@@ -16,19 +16,18 @@ const most_passes = 1000
 
 // A small sample often misses the members that few other lists have. The list would then look
 // uniform, and the shares would swing further than the evidence warrants. So the model gives each
-// list this many imagined draws of such members. They steady the shares, and are never counted in a
-// total.
+// list up to this many imagined draws of such members. They steady the shares, and are never
+// counted in a total.
 const smoothing_draws = 1.0
 
-// Which members are imagined.
 type Unseen =
-  // For shares, they have to be plausible. Where many lists nearly coincide, a member that's in
-  // just one would outweigh all the real variation, and the shares would swing to balance it.
-  | in_fewer_lists
-  // A plan allows for the worst, which is a member that the list has to count alone.
-  | in_one_list
+  // Shares are balanced against the imagined members. If those were too many or too unlike the
+  // rest, they'd outweigh all the real variation, and the shares would swing for nothing.
+  | plausible
+  // A plan allows for whole draws of members that the list has to count alone.
+  | at_worst
 
-// How many fewer lists have an imagined member than the average one. This is from simulated towns.
+// An imagined member is in this many fewer lists than the average one, as simulated towns suggest.
 // Less steadies the shares too little where lists overlap moderately, and more brings back the
 // swings where they nearly coincide.
 const fewer_lists = 1.6
@@ -43,7 +42,8 @@ pub type VarianceModel { lists: List<ListModel>, domains: List<DomainModel> }
 // negative.
 data ListModel { variance_factor: F64, entries: F64, total: F64 = 0.0, imagined_squares: F64 = 0.0 }
 
-data DomainModel { total: F64, parts: List<Part>, shares: Shares }
+// `missable` is how many undrawn entries there are for each answer, in its best sampled list.
+data DomainModel { total: F64, parts: List<Part>, shares: Shares, missable: F64 }
 
 // A domain's entries in one of its lists, and the sum of their squared values.
 data Part { list: Size, entries: F64 = 0.0, squares: F64 = 0.0 }
@@ -52,7 +52,7 @@ data Part { list: Size, entries: F64 = 0.0, squares: F64 = 0.0 }
 // entries left to draw. That average counts as one more answer, so that a list isn't starved of
 // draws because its first few answers happened to be alike.
 pub fn variances_for_planning(sample: Sample, figure: Figure, open: [Int]) -> List<F64> {
-  variances = VarianceModel.fit_with(sample, figure, :in_one_list).entry_variances()
+  variances = VarianceModel.fit_with(sample, figure, :at_worst).entry_variances()
   total = open.sum(list => variances[list])
   if total == 0.0 { return variances.map(_ => 1.0) }
 
@@ -65,7 +65,7 @@ pub fn variances_for_planning(sample: Sample, figure: Figure, open: [Int]) -> Li
 
 // Returns a model whose shares are the best for this figure.
 pub fn VarianceModel.fit(sample: Sample, figure: Figure) -> VarianceModel {
-  VarianceModel.fit_with(sample, figure, :in_fewer_lists)
+  VarianceModel.fit_with(sample, figure, :plausible)
 }
 
 fn VarianceModel.fit_with(sample: Sample, figure: Figure, unseen: Unseen) -> VarianceModel {
@@ -125,7 +125,9 @@ fn pool(sample: Sample, domain: Domain, shares: Shares, figure: Figure, unit: F6
     }
   }
 
-  DomainModel { total, parts, shares }
+  missable = domain.lists.map(list => sample.lists[list].expansion() - 1.0).min()
+    else panic("a domain has a list")
+  DomainModel { total, parts, shares, missable }
 }
 
 // Adds the imagined members. Their values are like those of the list's other members, each counted
@@ -143,13 +145,12 @@ fn VarianceModel.smooth(edit self, samples: [ListSample], unseen: Unseen) {
   for at, sample in samples {
     if sample.is_census() { continue }
     edit list = @lists[at]
-    imagined = smoothing_draws * (sample.expansion() - 1.0)
+    (imagined, share) = unseen.imagine(sample, list.entries, listed[at])
 
     // A list may have no share of any member that was seen, and may even have no members.
     examples = if owned[at].entries > 0.0 { owned[at] } else { listed[at] }
     if examples.entries > 0.0 {
       eligible = imagined * listed[at].entries / list.entries
-      share = unseen.share(listed[at].listings / listed[at].entries)
       list.total += share * eligible * examples.total / examples.entries
       list.imagined_squares = share.powi(2) * eligible * examples.squares / examples.entries
     }
@@ -158,23 +159,37 @@ fn VarianceModel.smooth(edit self, samples: [ListSample], unseen: Unseen) {
   }
 }
 
-// A list's share of an imagined member, which is split evenly among the lists that have it.
-fn Unseen.share(self, average_lists: F64) -> F64 {
-  match self {
-    :in_fewer_lists => 1.0 / max(average_lists - fewer_lists, 1.0)
-    :in_one_list => 1.0
-  }
+// Returns how many entries to imagine in a list, and its share of each. `known` is how many entries
+// the model has for it so far.
+fn Unseen.imagine(self, sample: ListSample, known: F64, listed: Tally) -> (F64, F64) {
+  most = smoothing_draws * (sample.expansion() - 1.0)
+  if self is :at_worst or listed.entries == 0.0 { return (most, 1.0) }
+
+  // Other lists' draws may account for nearly all of this one. That leaves room for the entries
+  // that they don't, or for as many as the best of those samples could miss.
+  missable = smoothing_draws * listed.missable / listed.entries
+  room = max(F64(sample.size) - known, missable)
+
+  // A member is split evenly among its lists.
+  lists = max(listed.lists / listed.entries - fewer_lists, 1.0)
+  (min(most, room), 1.0 / lists)
 }
 
-// Some of a list's entries, with the sum of their values, of their squared values, and of how many
-// lists their members are in.
-data Tally { entries: F64 = 0.0, total: F64 = 0.0, squares: F64 = 0.0, listings: F64 = 0.0 }
+// Sums over some of a list's entries. `lists` adds up how many lists each one's member is in.
+data Tally {
+  entries: F64 = 0.0,
+  total: F64 = 0.0,
+  squares: F64 = 0.0,
+  lists: F64 = 0.0,
+  missable: F64 = 0.0,
+}
 
 fn Tally.add(edit self, domain: DomainModel, part: Part, weight: F64) {
   @entries += weight * part.entries
   @total += weight * domain.total
   @squares += weight * part.squares
-  @listings += weight * part.entries * F64(domain.parts.size)
+  @lists += weight * part.entries * F64(domain.parts.size)
+  @missable += weight * part.entries * domain.missable
 }
 
 pub fn VarianceModel.shares(self) -> List<Shares> { @domains.map(domain => domain.shares) }

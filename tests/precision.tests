@@ -139,7 +139,15 @@ test "however many like lists there are and however they're sampled, tuning lose
 
   clubs = town_by_chance(List.filled(lists, coverage.chance), seed)
   plan = efforts[..lists].map(effort => effort.draws)
-  (count, people) = ratios_in(clubs, plan, 300)
+
+  // A few surveys are enough to clear most towns, but too noisy to fault one.
+  glance = ratios_in(clubs, plan, 100)
+  (count, people) = if max(glance.0, glance.1) <= 1.1 {
+    glance
+  } else {
+    ratios_in(clubs, plan, 3000)
+  }
+
   expect count <= 1.15 and people <= 1.15
 }
 
@@ -162,10 +170,20 @@ test "a thin sample isn't given members that its list has no room for" {
   expect count_ratio(chances, plan, seed) < most
 }
 
-test "tuning the count loses as much as README.md says where two lists nearly coincide" {
+test "tuning the count loses as much as README.md says" {
   set_time_limit(120s)
 
-  expect (error_ratios([0.9, 0.9], [30, 30]).0 - 1.07).abs() < 0.03
+  (chances, plan, ratio) = each<(List<F64>, List<Int>, F64)>(
+    ([0.9, 0.9], [30, 30], 1.07),
+    ([0.99, 0.99], [60, 10], 1.11),
+    ([0.99, 0.99, 0.9], [60, 30, 10], 1.14),
+    ([0.99, 0.9], [60, 10], 1.21),
+    ([0.99, 0.7], [60, 2], 1.41),
+    ([1.0, 0.9], [300, 10], 1.46),
+    ([1.0, 0.99], [100, 2], 1.94),
+  )
+
+  expect (count_ratio(chances, plan, 1) - ratio).abs() < 0.03
 }
 
 // The list a has all 700 clubs. The list b has some of them, which are `scale` times as large.
