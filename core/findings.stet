@@ -18,7 +18,16 @@ pub data Findings {
 }
 
 // Estimates for a group of members, of whom `seen` were contacted.
-pub data Totals { seen: Int, members: Estimate, measures: Map<Text, Estimate> }
+pub data Totals {
+  seen: Int,
+  members: Estimate,
+
+  // A standard error for `members` that allows for one unlike answer that each list's sample
+  // missed. It's absent just when the usual one is.
+  cautious_count_error: F64?,
+
+  measures: Map<Text, Estimate>,
+}
 
 // The members that are in all of these lists and in no other. `shares[i]` is the weight that was
 // given to what the draws from `lists[i]` found.
@@ -116,9 +125,11 @@ fn totals_over(domains: [WeightedDomain], lists: [ListSample], measures: [Text])
     estimates[measure] = estimate
   }
 
+  members = estimate_total(lists, domains, :members)
   Totals {
     seen: domains.sum(weighted => weighted.domain.seen),
-    members: estimate_total(lists, domains, :members),
+    members,
+    cautious_count_error: members.standard_error,
     measures: estimates,
   }
 }

@@ -1,5 +1,5 @@
 // Holds the figures that README.md gives for how far standard errors can be trusted.
-import multiframe { Estimate }
+import multiframe { Estimate, Totals }
 import random
 import ./towns { Club, repeat_survey, town_by_chance }
 
@@ -20,11 +20,21 @@ fn reported_error(estimate: Estimate) -> F64 {
   estimate.standard_error else panic("each list has two answers")
 }
 
+// How the count's two kinds of standard error did on the same surveys.
+data Errors { usual: Honesty, cautious: Honesty }
+
+fn with_cautious_error(totals: Totals) -> Estimate {
+  Estimate { ..totals.members, standard_error: totals.cautious_count_error }
+}
+
 // Returns the honesty of an even split and of tuned shares, on the same samples.
-fn even_and_tuned(chances: [F64], plan: [Int], seed: u64) -> (Honesty, Honesty) {
+fn even_and_tuned(chances: [F64], plan: [Int], seed: u64) -> (Errors, Errors) {
   clubs = town_by_chance(chances, seed)
-  both = repeat_survey(clubs, plan, [:even, :best_for_count], surveys)
-    .map(all => honesty(all.map(total => total.members), F64(clubs.size)))
+  both = repeat_survey(clubs, plan, [:even, :best_for_count], surveys).map(all => Errors {
+    usual: honesty(all.map(total => total.members), F64(clubs.size)),
+    cautious: honesty(all.map(with_cautious_error), F64(clubs.size)),
+  })
+
   (both[0], both[1])
 }
 
@@ -68,10 +78,11 @@ test "standard errors are as honest as README.md says" {
 
   // The margin is about twice the noise in this many surveys. A gain fails too, since README.md
   // would then be out of date.
-  expect (even.held - F64(case.even[town])).abs() <= 2.0
-  expect (tuned.held - F64(case.tuned[town])).abs() <= 2.0
-  expect 0.95 <= even.size <= 1.05
-  expect case.least_size <= tuned.size <= 1.05
+  expect (even.usual.held - F64(case.even[town])).abs() <= 2.0
+  expect (tuned.usual.held - F64(case.tuned[town])).abs() <= 2.0
+  expect 0.95 <= even.usual.size <= 1.05
+  expect case.least_size <= tuned.usual.size <= 1.05
+  expect even.cautious.held >= 93.0 and tuned.cautious.held >= 93.0
 }
 
 test "a skewed measure's intervals hold the truth as seldom as README.md says" {
