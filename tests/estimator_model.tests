@@ -38,6 +38,18 @@ fn by_hand(clubs: [Club], answers: [Answer], worth: fn(Answer) -> F64) -> (F64, 
   (total, variance)
 }
 
+// What the cautious error adds to a count's variance, for the answers that the samples missed.
+fn allowance(domain: [Text], findings: Findings, clubs: [Club], answers: [Answer]) -> F64 {
+  names.filter(name => domain.is_empty() or domain.has(name)).sum(name => {
+    counts = answers.filter(each => each.list == name).map(each => weight(each, domain, findings))
+    size = F64(clubs.sum(club => club.lists.count(name)))
+    n = F64(counts.size)
+    m = counts.sum() / n
+    most = if domain.size > 1 { reported_share(findings, domain, name) } else { 1.0 }
+    size * (size - n) * max(m, most - m).powi(2) / (n * (n - 1.0))
+  })
+}
+
 fn expect_estimate(estimate: Estimate, expected: (F64, F64)) {
   expect is_near(estimate.value, expected.0)
   expect estimate.standard_error is some(error) and is_near(error * error, expected.1)
@@ -53,7 +65,10 @@ fn expect_totals(
 ) {
   expect totals.seen
     == Set.of(answers.filter(each => is_counted(each, domain)).map(each => each.at)).size
-  expect_estimate(totals.members, by_hand(clubs, answers, each => weight(each, domain, findings)))
+  count = by_hand(clubs, answers, each => weight(each, domain, findings))
+  expect_estimate(totals.members, count)
+  expect totals.cautious_count_error is some(error)
+    and is_near(error * error, count.1 + allowance(domain, findings, clubs, answers))
   expect_estimate(
     totals.measures["people"],
     by_hand(clubs, answers, each => weight(each, domain, findings) * (each.club.people else 0.0)),

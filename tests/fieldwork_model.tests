@@ -1,5 +1,5 @@
 // Runs generated fieldwork through the package, and through a notebook that's kept by hand.
-import multiframe { Conflict, Report, Survey, Weighting }
+import multiframe { Conflict, Report, Survey, Totals, Weighting }
 import ./helpers { answer, draw_in_order, numbered }
 
 // There are few of everything, so that steps often meet.
@@ -192,6 +192,14 @@ fn apply(step: Step, edit survey: Survey, edit notebook: Notebook) {
   }
 }
 
+fn expect_caution(totals: Totals) {
+  expect match (totals.members.standard_error, totals.cautious_count_error) {
+    (some(usual), some(cautious)) => cautious >= usual
+    (none, none) => true
+    else => false
+  }
+}
+
 // Gives up on the waiting draws, and asks for totals, whatever has been settled or reopened.
 fn expect_totals(take survey: Survey, notebook: Notebook) {
   for id in notebook.waiting() { survey.record(id, :no_answer) }
@@ -202,7 +210,17 @@ fn expect_totals(take survey: Survey, notebook: Notebook) {
     } else if Directory.all.any(it => answers.all(call => notebook.drawn[call.id] != it)) {
       expect survey.estimate(weighting) fails :no_answers(_)
     } else {
-      total = survey.estimate(weighting).total
+      findings = survey.estimate(weighting)
+      total = findings.total
+      is_census = answers.size == Directory.all.sum(it => it.size)
+      for totals in findings.only_in.values() + findings.overlaps.map(it => it.totals) {
+        expect_caution(totals)
+      }
+
+      expect_caution(total)
+
+      // Only a census can make the total look exact.
+      expect (total.cautious_count_error == 0.0) == is_census
       expect total.seen == Club.all.count(club => notebook.has_heard_from(club))
 
       // Whatever was found, the next round can be planned, unless there's a debt.
