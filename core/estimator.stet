@@ -109,6 +109,28 @@ fn list_error(list: ListSample, terms: [F64]) -> F64? {
   unit * (list.variance_factor() * squares / F64(list.answered - 1)).sqrt()
 }
 
+// Widens the `usual` standard error of these domains' count, to allow for one unlike answer that
+// each list's sample missed. `most[i]` is the most that an answer from list i could count for.
+pub fn cautious_error(
+  usual: F64,
+  lists: [ListSample],
+  domains: [WeightedDomain],
+  most: [F64],
+) -> F64 {
+  var terms = lists.map(_ => List<F64>())
+  for weighted in domains { weighted.add_terms(:members, edit terms) }
+
+  var allowance = 0.0
+  for at, list in lists {
+    if list.is_census() { continue }
+    mean = math.sum(terms[at]) / F64(list.answered)
+    farthest = max(mean, most[at] - mean)
+    allowance += list.variance_factor() * farthest.powi(2) / F64(list.answered - 1)
+  }
+
+  (usual * usual + allowance).sqrt()
+}
+
 pub fn Estimate.is_finite(self) -> Bool {
   @value.is_finite() and not (@standard_error is some(error) and not error.is_finite())
 }

@@ -1,6 +1,6 @@
 // What a survey found, in terms of the caller's names.
 
-import ./estimator { Estimate, WeightedDomain, estimate_total }
+import ./estimator { Estimate, WeightedDomain, cautious_error, estimate_total }
 import ./problem { Problem }
 import ./sample { ListSample }
 import ./shares { Share }
@@ -96,11 +96,15 @@ pub fn summarize(
   }
 
   var only_in = Map<Text, Totals>(), overlaps = List<Overlap>()
-  for name in list_names { only_in[name] = totals_over([], lists, measures) }
+  for list, name in list_names {
+    only_in[name] = totals_over([], shares_by_list(lists.size, [list], [1]), lists, measures)
+  }
+
   for at, weighted in domains {
     invariant are_overlaps_of(overlaps, domains[..at], lists, list_names, measures)
 
-    totals = totals_over(domains[at..at + 1], lists, measures)
+    most = shares_by_list(lists.size, weighted.domain.lists, weighted.shares.parts)
+    totals = totals_over(domains[at..at + 1], most, lists, measures)
     names = weighted.domain.lists.map(list => list_names[list])
     if names is [name] {
       only_in[name] = totals
@@ -109,11 +113,24 @@ pub fn summarize(
     }
   }
 
-  Findings { total: totals_over(domains, lists, measures), overlaps, only_in }
+  total = totals_over(domains, lists.map(_ => 1.0), lists, measures)
+  Findings { total, overlaps, only_in }
 }
 
-fn totals_over(domains: [WeightedDomain], lists: [ListSample], measures: [Text]) -> Totals
-    fails Problem {
+// Every list's share of one domain, which is 0 if it isn't among the `owners`.
+fn shares_by_list(list_count: Size, owners: [Size], shares: [Share]) -> List<F64> {
+  var all = List.filled(list_count, 0.0)
+  for slot, list in owners { all[list] = F64(shares[slot]) }
+  all
+}
+
+// `most[i]` is the most that an answer from list i could add to the count of these members.
+fn totals_over(
+  domains: [WeightedDomain],
+  most: [F64],
+  lists: [ListSample],
+  measures: [Text],
+) -> Totals fails Problem {
   proved require measures.all_distinct(measure => measure)
   claim succeeds or fails :values_too_large(_)
   claim if succeeds { result.come_from(domains, lists, measures) }
@@ -129,7 +146,9 @@ fn totals_over(domains: [WeightedDomain], lists: [ListSample], measures: [Text])
   Totals {
     seen: domains.sum(weighted => weighted.domain.seen),
     members,
-    cautious_count_error: members.standard_error,
+    cautious_count_error: members.standard_error.map(
+      usual => cautious_error(usual, lists, domains, most)
+    ),
     measures: estimates,
   }
 }

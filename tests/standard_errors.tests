@@ -38,13 +38,16 @@ fn even_and_tuned(chances: [F64], plan: [Int], seed: u64) -> (Errors, Errors) {
   (both[0], both[1])
 }
 
-// `even` and `tuned` have the percentage that held in each of three towns. `least_size` is how low
-// the tuned standard errors may be on average.
+// The percentage of intervals that held in each of three towns with the usual error, and in all of
+// them with the cautious one. `wider` is the cautious error as a multiple of the usual one.
+data Figures { usual: [u8; 3], cautious: u8, wider: [F64; 3] }
+
+// `least_size` is how low the tuned standard errors may be on average.
 data Case {
   chances: List<F64>,
   plan: List<Int>,
-  even: [u8; 3],
-  tuned: [u8; 3],
+  even: Figures,
+  tuned: Figures,
   least_size: F64 = 0.9,
 }
 
@@ -52,22 +55,55 @@ const cases: List<Case> = [
   Case {
     chances: [0.65, 0.45, 0.25],
     plan: [130, 60, 20],
-    even: [95, 94, 95],
-    tuned: [94, 94, 94],
+    even: Figures { usual: [95, 94, 95], cautious: 96, wider: [1.07, 1.07, 1.07] },
+    tuned: Figures { usual: [94, 94, 94], cautious: 96, wider: [1.08, 1.08, 1.09] },
   },
-  Case { chances: [0.5, 0.5, 0.5], plan: [5, 5, 5], even: [91, 92, 91], tuned: [89, 90, 89] },
-  Case { chances: [0.95, 0.9, 0.9], plan: [30, 30, 30], even: [94, 91, 94], tuned: [89, 87, 89] },
-  Case { chances: [0.97, 0.3], plan: [30, 60], even: [93, 93, 93], tuned: [63, 78, 69] },
-  Case { chances: [0.99, 0.3], plan: [30, 60], even: [91, 92, 93], tuned: [91, 69, 31] },
-  Case { chances: [0.9, 0.1], plan: [10, 10], even: [57, 62, 63], tuned: [70, 73, 80] },
+  Case {
+    chances: [0.5, 0.5, 0.5],
+    plan: [5, 5, 5],
+    even: Figures { usual: [91, 92, 91], cautious: 99, wider: [1.6, 1.6, 1.6] },
+    tuned: Figures { usual: [89, 90, 89], cautious: 100, wider: [1.7, 1.7, 1.7] },
+  },
+  Case {
+    chances: [0.95, 0.9, 0.9],
+    plan: [30, 30, 30],
+    even: Figures { usual: [94, 91, 94], cautious: 100, wider: [1.8, 1.9, 1.9] },
+    tuned: Figures { usual: [88, 86, 88], cautious: 100, wider: [2.0, 2.2, 2.1] },
+  },
+  Case {
+    chances: [0.97, 0.3],
+    plan: [30, 60],
+    even: Figures { usual: [93, 93, 93], cautious: 98, wider: [1.2, 1.2, 1.2] },
+    tuned: Figures { usual: [63, 78, 69], cautious: 100, wider: [8.6, 7.8, 9.2] },
+  },
+  Case {
+    chances: [0.99, 0.3],
+    plan: [30, 60],
+    even: Figures { usual: [91, 92, 93], cautious: 98, wider: [1.2, 1.2, 1.2] },
+    tuned: Figures { usual: [91, 69, 31], cautious: 100, wider: [220.0, 9.2, 16.0] },
+  },
+  Case {
+    chances: [0.9, 0.1],
+    plan: [10, 10],
+    even: Figures { usual: [57, 62, 63], cautious: 100, wider: [2.5, 2.4, 2.4] },
+    tuned: Figures { usual: [70, 73, 80], cautious: 100, wider: [13.0, 11.0, 10.0] },
+  },
   Case {
     chances: [0.99, 0.99],
     plan: [30, 30],
-    even: [45, 58, 49],
-    tuned: [45, 58, 49],
+    even: Figures { usual: [45, 58, 49], cautious: 100, wider: [2.2, 1.9, 2.0] },
+    tuned: Figures { usual: [45, 58, 49], cautious: 100, wider: [3.4, 2.6, 3.1] },
     least_size: 0.83,
   },
 ]
+
+// The margins are about twice the noise in this many surveys. A gain fails too, since README.md
+// would then be out of date.
+fn expect_figures(found: Errors, expected: Figures, town: Int) {
+  expect (found.usual.held - F64(expected.usual[town])).abs() <= 2.0
+  expect (found.cautious.held - F64(expected.cautious)).abs() <= 1.0
+  expect (found.cautious.size / found.usual.size / expected.wider[town] - 1.0).abs() <= 0.05
+}
 
 test "standard errors are as honest as README.md says" {
   set_time_limit(120s)
@@ -75,11 +111,8 @@ test "standard errors are as honest as README.md says" {
   case = cases[each(0..cases.size)]
   town = each(0..3)
   (even, tuned) = even_and_tuned(case.chances, case.plan, u64(town + 1))
-
-  // The margin is about twice the noise in this many surveys. A gain fails too, since README.md
-  // would then be out of date.
-  expect (even.usual.held - F64(case.even[town])).abs() <= 2.0
-  expect (tuned.usual.held - F64(case.tuned[town])).abs() <= 2.0
+  expect_figures(even, case.even, town)
+  expect_figures(tuned, case.tuned, town)
   expect 0.95 <= even.usual.size <= 1.05
   expect case.least_size <= tuned.usual.size <= 1.05
   expect even.cautious.held >= 93.0 and tuned.cautious.held >= 93.0
