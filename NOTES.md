@@ -1,7 +1,7 @@
 # Notes
 
 ## Open questions about the spec
-- **Must a survey outlive the program?** Today it can't be saved. A caller whose fieldwork takes weeks has to keep its random numbers and calls, and replay them in order.
+None.
 
 ## Rules that must always hold
 1. Nobody is counted double: for every overlap, the shares given to its lists add up to exactly one, and none is negative.
@@ -11,6 +11,9 @@
 5. Every entry of a list has the same chance of being drawn, and none is drawn twice.
 6. Over many surveys, the total that I tune the shares for is steadier than with an even split where that split is poor, and only a little less steady where it's good, however many lists and answers there are. README.md gives the towns where it loses more. No single survey is sure to come out closer.
 7. A cautious standard error is never below the usual one.
+8. A restored survey can't be told from the one that was saved, and every later release reads every earlier save.
+9. Whatever I restore or take in, each member is charged once, no entry is drawn twice, and contradictions block totals.
+10. Taking in work never raises what I've spent, and never loses a finding or a report of mine.
 
 ## Other rules
 - A plan gives every list one draw before any gets a second, and a second, if the money left can buy it, before any gets more. It's refused if the amount can't cover the first ones.
@@ -25,11 +28,17 @@
 - An overlap that no contacted member is in isn't listed.
 - Money is in whole units. Lists are refused if the cost of all their entries together doesn't fit in an Int.
 - Totals are refused if adding up a measure, or its standard error, overflows an F64.
+- A save may have a debt, but it's refused if a draw costs more than the budget less the cheapest earlier draw. No refunds could have paid for that one.
+- Two copies have the same lists if the lists come in the same order, with the same names, costs and entries. The order of a list's entries doesn't count, since drawing changes it.
+- A return that has lost or changed one of the start's findings or reports is refused even if I no longer know that member. One that reopened a draw and recorded the same again has lost nothing.
+- In `conflicts()`, members whose first reports were taken in come after mine, in the return's order.
 
 The owner has settled these:
 - **Identity.** Entries are never compared across lists. The caller gives each member an identity, such as a registration number, and two draws are one member when their identities are equal byte for byte.
-- **Which contact is charged.** It's the one that was recorded first, since that's the one that had to be made.
+- **Which contact is charged.** It's the one that was recorded first, since that's the one that had to be made. When I take in work, my own contact counts as the first, and otherwise the one that's charged in the return does.
 - **Debt from reopening.** Reopening brings a refunded charge back, even if the refund has been spent since. That's the only way to go over the budget.
 - **Whose variance is lowered.** It's that of one figure, which the caller picks. The same shares then serve every figure, so that the parts add up to the totals.
 - **How far a plan trusts a pilot.** It allows that any list may hide members as large as another's, so it can leave a short list of giants partly undrawn.
 - **A pilot's answers count in the total that they planned.** That wastes no contact, but biases a rare measure downward.
+- **A survey outlives the program.** It's saved as one text, at any stage, and the package still touches no files.
+- **An interviewer's work** is only what differs from their start, so an old copy doesn't undo what I've settled or reopened. Their outcome replaces mine only if it ranks higher: waiting, then no answer, then a finding. Different findings for a draw refuse the whole return, and contradictory reports don't.
