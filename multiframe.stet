@@ -3,6 +3,8 @@
 
 pub module
 
+part reading_back
+
 import ./core/allocation { Stratum, allocate, least_amount }
 import ./core/conflicts {
   differing_reports, has_room, list_conflicts, no_entry_is_denied, reports_agree,

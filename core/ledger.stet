@@ -47,6 +47,10 @@ pub fn Row.member(self) -> Str? {
   }
 }
 
+pub fn Row.charge(self) -> Money {
+  if @status is :repeat(_) { 0 } else { @cost }
+}
+
 // Whether the entry is known to be nobody's, or its member has a report, from any of its draws.
 pub fn Row.is_answered(self, profiles: Profiles) -> Bool {
   match @status {
@@ -125,5 +129,5 @@ pub fn Ledger.forget(edit self, member: Str) {
   }
 
   _ = @contacted.swap_remove(member)
-  @spent = @rows.sum(row => if row.status is :repeat(_) { 0 } else { row.cost })
+  @spent = @rows.sum(row => row.charge())
 }

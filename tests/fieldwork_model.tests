@@ -1,5 +1,5 @@
 // Runs generated fieldwork through the package, and through a notebook that's kept by hand.
-import multiframe { Conflict, Report, Survey, Totals, Weighting }
+import multiframe { Conflict, Report, Standing, Survey, Totals, Weighting }
 import ./helpers { answer, draw_in_order, numbered }
 
 // There are few of everything, so that steps often meet.
@@ -129,6 +129,32 @@ fn expect_conflicts(survey: Survey, notebook: Notebook) {
   }
 }
 
+fn Notebook.standing(self, id: Int) -> Standing {
+  call = @calls.first_where(each => each.id == id) else return :waiting
+  club = call.club else return if call.is_ineligible { :ineligible } else { :no_answer }
+  if @has_heard_from(club) { :answered } else { :declined }
+}
+
+// The caller can read back what came of each draw, and how each directory is doing.
+fn expect_draws(survey: Survey, notebook: Notebook) {
+  draws = survey.draws()
+  expect draws.map(draw => draw.list) == notebook.drawn.map(directory => Text(directory.name))
+  for id, draw in draws {
+    club = notebook.calls.first_where(call => call.id == id)?.club
+    is_refunded =
+      club is not none and notebook.calls.first_where(call => call.club == club)?.id != id
+    expect draw.id == id and draw.standing == notebook.standing(id) and draw.member == club?.name
+    expect draw.charge == if is_refunded { 0 } else { notebook.drawn[id].cost }
+  }
+
+  for list in survey.lists() {
+    own = draws.filter(draw => draw.list == list.name)
+    expect list.charge == own.sum(draw => draw.charge)
+    expect Standing.all.map(standing => own.count(draw => draw.standing == standing))
+      == [list.waiting, list.no_answer, list.ineligible, list.declined, list.answered]
+  }
+}
+
 fn picked(waiting: [Int], pick: Pick) -> Int? {
   if waiting.is_empty() { return none }
   waiting[pick % waiting.size]
@@ -241,6 +267,7 @@ test "charges, conflicts and totals match a notebook" (steps: [Step; 30]) {
     expect survey.waiting().map(draw => draw.id) == notebook.waiting()
     expect survey.conflicts().is_empty() == notebook.could_be_true()
     expect_conflicts(survey, notebook)
+    expect_draws(survey, notebook)
     expect_totals(survey, notebook)
   }
 }

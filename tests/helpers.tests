@@ -18,17 +18,29 @@ pub fn answer(member: Str, lists: [Text], values: [F64] = []) -> Outcome {
 pub const chess_club = 0
 pub const town_chess = 2
 
-// README.md's example, in which Choir and Poets have answered, and the chess club's draws wait.
-pub fn readme_example() -> Survey {
-  lists = [
+pub fn readme_lists() -> List<SourceList> {
+  [
     SourceList { name: "council", entries: ["Chess Club", "Choir", "Judo", "Bridge"], cost: 5 },
     SourceList { name: "library", entries: ["Town Chess", "Poets", "Judo Dojo"], cost: 8 },
   ]
+}
 
-  var survey = Survey.new(lists, 26, ["people"])
+// README.md's example just after it has drawn Chess Club, Choir, Town Chess and Poets.
+pub fn readme_draws(budget: Int = 26) -> Survey {
+  var survey = Survey.new(readme_lists(), budget, ["people"])
   _ = survey.draw([2, 2], [0.13, 0.27, 0.08, 0.41])
-  survey.record(1, answer("choir", ["council"], [40.0]))
-  survey.record(3, answer("poets", ["library"], [9.0]))
+  survey
+}
+
+pub fn chess(people: F64 = 24.0) -> Outcome { answer("chess", ["council", "library"], [people]) }
+pub fn choir() -> Outcome { answer("choir", ["council"], [40.0]) }
+pub fn poets() -> Outcome { answer("poets", ["library"], [9.0]) }
+
+// README.md's example, in which Choir and Poets have answered, and the chess club's draws wait.
+pub fn readme_example() -> Survey {
+  var survey = readme_draws()
+  survey.record(1, choir())
+  survey.record(3, poets())
   survey
 }
 
