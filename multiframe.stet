@@ -3,15 +3,16 @@
 
 pub module
 
-part reading_back
+part reading_back, saving
 
+import json { Json }
 import ./core/allocation { Stratum, allocate, least_amount }
 import ./core/conflicts {
   differing_reports, has_room, list_conflicts, no_entry_is_denied, reports_agree,
 }
 import ./core/estimator { WeightedDomain }
 import ./core/findings { reports_true_shares, summarize }
-import ./core/ledger { Ledger, Money, Row, keeps_draws }
+import ./core/ledger { Ledger, Money, Row, Status, keeps_draws }
 import ./core/problem
 import ./core/profiles { Profile, Profiles, are_all_different, keeps_others }
 import ./core/sample { Figure, ListSample, Sample, group_by_domain }
