@@ -14,7 +14,7 @@ import ./core/estimator { WeightedDomain }
 import ./core/findings { reports_true_shares, summarize }
 import ./core/ledger { Ledger, Money, Row, Status, keeps_draws }
 import ./core/problem
-import ./core/profiles { Profile, Profiles, are_all_different, keeps_others }
+import ./core/profiles { Profile, Profiles, are_all_different, are_sound, keeps_others }
 import ./core/sample { Figure, ListSample, Sample, group_by_domain }
 import ./core/shares { Shares }
 import ./core/urn { Urn, is_random_number }

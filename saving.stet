@@ -1,4 +1,4 @@
-// Writes a survey as one text, in the form that README.md describes.
+// Writes a survey as one text, in the form that README.md describes, and reads it back.
 
 part of multiframe
 
@@ -42,5 +42,81 @@ fn Survey.saved(self) -> SavedSurvey {
       status: row.status,
     }),
     reports: @profiles,
+  }
+}
+
+// Returns the survey that was saved as this text. The text may have been damaged or edited, so it's
+// checked against all of a survey's rules.
+pub fn Survey.restore(text: Str) -> Survey fails Problem {
+  saved = read_saved(text)
+  blank = Survey.new(saved.lists, saved.budget, saved.measures) catch problem {
+    fail :invalid_save("{problem}")
+  }
+
+  var sources = copy blank.sources
+  rows = redraw(edit sources, saved.draws)
+  check_within_budget(rows, blank.budget)
+  ledger = Ledger.of(rows) catch mischarged {
+    fail :invalid_save("{mischarged.member} isn't charged for exactly one contact")
+  }
+
+  for member, versions in saved.reports {
+    if not ledger.knows(member) {
+      fail :invalid_save("no draw led to {member}, which has reports")
+    }
+
+    if not are_sound(versions, sources.size, blank.measures.size) {
+      fail :invalid_save("a report from {member} is missing, repeated or doesn't fit the survey")
+    }
+  }
+
+  Survey { ..blank, sources, ledger, profiles: saved.reports }
+}
+
+// The version is read by itself first, since another version may have any other fields.
+data Versioned is Json { version: Int }
+
+fn read_saved(text: Str) -> SavedSurvey fails Problem {
+  header = json.decode<Versioned>(text) catch error { fail :malformed_save("{error}") }
+  if header.version != form_version { fail :unknown_version(header.version) }
+  json.decode_strict<SavedSurvey>(text) catch error { fail :malformed_save("{error}") }
+}
+
+// Takes each draw's entry out of its urn again, and returns the draws as rows for a ledger.
+fn redraw(edit sources: [Source], draws: [SavedDraw]) -> List<Row> fails Problem {
+  var rows = List<Row>()
+  for id, draw in draws {
+    if draw.list >= sources.size { fail :invalid_save("draw {id} is from an unknown list") }
+    if not sources[draw.list].urn.draw_if_next(draw.entry) {
+      fail :invalid_save("draw {id} is of {draw.entry}, which isn't its list's next undrawn entry")
+    }
+
+    row = Row {
+      list: draw.list,
+      entry: draw.entry,
+      cost: sources[draw.list].cost,
+      status: draw.status,
+    }
+
+    if row.member() is some(member) and member.is_blank() {
+      fail :invalid_save("draw {id} led to a member whose identity is blank")
+    }
+
+    rows.push(row)
+  }
+
+  rows
+}
+
+// A debt is allowed, since any refund may have been spent and then taken back. But when a draw was
+// made, at least one of those before it was being paid for.
+fn check_within_budget(rows: [Row], budget: Money) fails Problem {
+  var cheapest = 0
+  for id, row in rows {
+    if row.cost > budget - cheapest {
+      fail :invalid_save("the budget never had room for draw {id}")
+    }
+
+    cheapest = if id == 0 { row.cost } else { min(cheapest, row.cost) }
   }
 }

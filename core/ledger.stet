@@ -75,6 +75,26 @@ pub spec fn Ledger.has_identified(self, member: Text) -> Bool {
 
 pub fn Ledger.new() -> Ledger { Ledger { rows: [], spent: 0, contacted: Set() } }
 
+// A member that has no contact, or more than one.
+pub data Mischarged { member: Text }
+
+// The ledger that has these rows.
+pub fn Ledger.of(take rows: List<Row>) -> Ledger fails Mischarged {
+  var contacted = Set<Text>()
+  for row in rows {
+    :contact(member) = row.status else continue
+    if contacted.has(member) { fail Mischarged { member } }
+    contacted.add(member)
+  }
+
+  for row in rows {
+    if row.status is :repeat(member) and not contacted.has(member) { fail Mischarged { member } }
+  }
+
+  spent = rows.sum(row => row.charge())
+  Ledger { rows, spent, contacted }
+}
+
 pub fn Ledger.knows(self, member: Str) -> Bool {
   claim result == @has_identified(member)
 

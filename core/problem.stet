@@ -26,6 +26,9 @@ pub type Problem =
   | no_answers(Text)
   | values_too_large(Text)
   | unknown_measure(Text)
+  | malformed_save(Text)
+  | unknown_version(Int)
+  | invalid_save(Text)
 
 pub Problem is Shown {
   fn text(self) -> Text {
@@ -54,6 +57,9 @@ pub Problem is Shown {
       :no_answers(list) => "nothing is known about {list} until one of its entries answers"
       :values_too_large(measure) => "the total of {measure}, or its standard error, overflows"
       :unknown_measure(measure) => "no measure is named {measure}"
+      :malformed_save(reason) => "the text isn't a whole save: {reason}"
+      :unknown_version(version) => "this release can't read a save of version {version}"
+      :invalid_save(reason) => "the save breaks a survey's rules: {reason}"
     }
   }
 }

@@ -25,3 +25,16 @@ pub spec fn are_all_different(versions: [Profile], list_count: Int) -> Bool {
     profile.is_normal(list_count) and every earlier in 0..at { versions[earlier] != profile }
   }
 }
+
+// Whether a member could have these reports, in a survey with this many lists and measures.
+pub fn are_sound(versions: [Profile], list_count: Size, measure_count: Size) -> Bool {
+  for at, profile in versions {
+    fits = profile.lists.is_sorted()
+      and profile.lists.all(list => list < list_count)
+      and profile.values.size == measure_count
+      and profile.values.all(value => value.is_finite())
+    if not fits or versions[..at].has(profile) { return false }
+  }
+
+  not versions.is_empty()
+}

@@ -37,3 +37,10 @@ pub fn Urn.draw(edit self, random_number: F64) -> Text {
   @drawn += 1
   @entries[@drawn - 1]
 }
+
+// Draws this entry if it's the first of those that are left, which leaves their order as it is.
+pub fn Urn.draw_if_next(edit self, entry: Str) -> Bool {
+  if @entries.get(@drawn) != entry { return false }
+  @drawn += 1
+  true
+}

@@ -262,7 +262,14 @@ test "charges, conflicts and totals match a notebook" (steps: [Step; 30]) {
   var survey = Survey.new(Directory.all.map(it => numbered(it.name, it.size, it.cost)), budget)
   var notebook = Notebook { drawn: [], calls: [], said: [] }
   for step in steps {
+    var restored = Survey.restore(survey.save()), spare_notebook = copy notebook
     apply(step, edit survey, edit notebook)
+
+    // A restored survey takes the same step, and ends up the same.
+    apply(step, edit restored, edit spare_notebook)
+    expect restored.save() == survey.save() and restored.spent() == survey.spent()
+    expect restored.conflicts() == survey.conflicts()
+
     expect survey.spent() == notebook.bill()
     expect survey.waiting().map(draw => draw.id) == notebook.waiting()
     expect survey.conflicts().is_empty() == notebook.could_be_true()

@@ -44,5 +44,11 @@ pub fn readme_example() -> Survey {
   survey
 }
 
+// Whether an even split gives the totals of README.md's example.
+pub fn has_usual_totals(survey: Survey) -> Bool {
+  total = survey.estimate(:even).total
+  total.members.value == 5.25 and total.measures["people"].value == 135.5
+}
+
 // Whether two numbers differ by no more than rounding would explain.
 pub fn is_near(a: F64, b: F64) -> Bool { (a - b).abs() <= 1e-9 * max(1.0, b.abs()) }
