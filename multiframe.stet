@@ -3,7 +3,7 @@
 
 pub module
 
-part reading_back, saving
+part reading_back, saving, taking_in
 
 import json { Json }
 import ./core/allocation { Stratum, allocate, least_amount }
@@ -12,9 +12,9 @@ import ./core/conflicts {
 }
 import ./core/estimator { WeightedDomain }
 import ./core/findings { reports_true_shares, summarize }
-import ./core/ledger { Ledger, Money, Row, Status, keeps_draws }
+import ./core/ledger { Ledger, Money, Row, Status, are_first_draws, keeps_draws }
 import ./core/problem
-import ./core/profiles { Profile, Profiles, are_all_different, are_sound, keeps_others }
+import ./core/profiles { Profile, Profiles, are_all_different, are_sound, has_report, keeps_others }
 import ./core/sample { Figure, ListSample, Sample, group_by_domain }
 import ./core/shares { Shares }
 import ./core/urn { Urn, is_random_number }

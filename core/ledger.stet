@@ -6,6 +6,26 @@ import ./profiles { Profiles }
 // repeats, whether or not the member answered.
 pub type Status = waiting | no_answer | ineligible | contact(Text) | repeat(Text)
 
+// When two copies of a survey have different outcomes for a draw, the higher one is kept.
+pub fn Status.rank(self) -> Int {
+  match self {
+    :waiting => 0
+    :no_answer => 1
+    :ineligible | :contact(_) | :repeat(_) => 2
+  }
+}
+
+pub fn Status.is_finding(self) -> Bool { self is :ineligible | :contact(_) | :repeat(_) }
+
+// Which of a member's draws is charged is no part of their outcomes.
+pub fn Status.is_same_outcome(self, other: Status) -> Bool {
+  match self {
+    :contact(member) | :repeat(member) =>
+      other is :contact(named) | :repeat(named) and named == member
+    :waiting | :no_answer | :ineligible => other == self
+  }
+}
+
 // A draw's id is the position of its row. `list` is a position among the survey's lists.
 pub data Row { list: Size, entry: Text, cost: Money, status: Status }
 
@@ -32,6 +52,12 @@ pub spec fn keeps_draws(before: [Row], after: [Row]) -> Bool {
   before.size <= after.size and every id, row in before {
     after[id].list == row.list and after[id].entry == row.entry and after[id].cost == row.cost
   }
+}
+
+// Whether `rows` begins with the draws in `first`, whatever came of them.
+pub fn are_first_draws(first: [Row], rows: [Row]) -> Bool {
+  first.size <= rows.size
+    and every id, row in first { rows[id].list == row.list and rows[id].entry == row.entry }
 }
 
 pub fn Row.member(self) -> Str? {
@@ -150,4 +176,44 @@ pub fn Ledger.forget(edit self, member: Str) {
 
   _ = @contacted.swap_remove(member)
   @spent = @rows.sum(row => row.charge())
+}
+
+// The ids of the draws for which both this ledger and `statuses` have findings, but different ones.
+pub fn Ledger.disputed_by(self, statuses: [Status]) -> List<Int> {
+  require statuses.size <= @rows.size
+
+  var ids = List<Int>()
+  for id, theirs in statuses {
+    ours = @rows[id].status
+    if ours.is_finding() and theirs.is_finding() and not ours.is_same_outcome(theirs) {
+      ids.push(id)
+    }
+  }
+
+  ids
+}
+
+// Gives each of the first draws its outcome in `statuses`, if that ranks above the one that it has.
+pub fn Ledger.take_in(edit self, statuses: [Status]) {
+  require statuses.size <= @rows.size
+
+  // The repeats go last, so that a new member is charged for the same draw as in `statuses`.
+  for id, status in statuses {
+    if status is not :repeat(_) { @raise(id, status) }
+  }
+
+  for id, status in statuses {
+    if status is :repeat(_) { @raise(id, status) }
+  }
+}
+
+fn Ledger.raise(edit self, id: Size, status: Status) {
+  require id < @rows.size
+
+  if status.rank() <= @rows[id].status.rank() { return }
+  @reopen(id)
+  match status {
+    :contact(member) | :repeat(member) => @identify(id, member)
+    :waiting | :no_answer | :ineligible => @rows[id].status = status
+  }
 }

@@ -29,6 +29,12 @@ pub type Problem =
   | malformed_save(Text)
   | unknown_version(Int)
   | invalid_save(Text)
+  | other_survey
+  | start_has_other_draws
+  | return_has_other_draws
+  | finding_changed(Int)
+  | report_changed(Text)
+  | findings_differ(List<Int>)
 
 pub Problem is Shown {
   fn text(self) -> Text {
@@ -60,6 +66,12 @@ pub Problem is Shown {
       :malformed_save(reason) => "the text isn't a whole save: {reason}"
       :unknown_version(version) => "this release can't read a save of version {version}"
       :invalid_save(reason) => "the save breaks a survey's rules: {reason}"
+      :other_survey => "a copy has other lists, measures or budget than this survey"
+      :start_has_other_draws => "the start's draws aren't this survey's first ones"
+      :return_has_other_draws => "the return has other draws than the start"
+      :finding_changed(id) => "the return has lost or changed the start's finding for draw {id}"
+      :report_changed(member) => "the return has lost or changed a report from {member}"
+      :findings_differ(ids) => "the return has different findings for the draws {ids}"
     }
   }
 }

@@ -8,6 +8,10 @@ pub fn Profile.entries_in(self, list: Size) -> Size { @lists.count(each => each 
 // Each member's different accounts of itself. Reports that agree are kept as one.
 pub type Profiles = Map<Text, List<Profile>>
 
+pub fn has_report(profiles: Profiles, member: Str, profile: Profile) -> Bool {
+  profiles.get(member) is some(versions) and versions.has(profile)
+}
+
 // Whether every member but this one has the reports that it had.
 pub spec fn keeps_others(before: Profiles, after: Profiles, member: Text) -> Bool {
   every other: Text {

@@ -1,0 +1,154 @@
+import multiframe { Outcome, Problem, Report, SourceList, Standing, Survey }
+import ./helpers {
+  answer, chess, choir, draw_in_order, has_usual_totals, poets, readme_draws, readme_lists,
+}
+
+// A copy of the survey, with these outcomes recorded in this order.
+fn worked(survey: Survey, outcomes: [(Int, Outcome)]) -> Survey {
+  var other = Survey.restore(survey.save())
+  for (id, outcome) in outcomes { other.record(id, outcome) }
+  other
+}
+
+fn chess_report(people: F64) -> Report {
+  Report { member: "chess", lists: ["council", "library"], values: [people] }
+}
+
+fn standings(survey: Survey) -> List<Standing> { survey.draws().map(draw => draw.standing) }
+
+// Why the work is refused, which has to change nothing.
+fn refusal(take mine: Survey, start: Survey, returned: Survey) -> Problem {
+  before = mine.save()
+  mine.take_in(start, returned) catch problem {
+    expect mine.save() == before
+    return problem
+  }
+
+  panic("the work was taken in")
+}
+
+test "two interviewers who meet one member pay for the contact that's taken in first" {
+  start = readme_draws()
+  returns = [
+    worked(start, [(0, chess()), (1, choir())]),
+    worked(start, [(2, chess()), (3, poets())]),
+  ]
+  (first, second, spent) = each((0, 1, 18), (1, 0, 21))
+  var mine = readme_draws()
+  mine.take_in(start, returns[first])
+  mine.take_in(start, returns[second])
+  expect mine.spent() == spent and has_usual_totals(mine)
+
+  before = mine.save()
+  mine.take_in(start, returns[each(0, 1)])
+  expect mine.save() == before
+}
+
+test "a new member is charged for the draw that's charged in the return" {
+  var mine = readme_draws()
+  returned = worked(mine, [(2, chess()), (0, :same_as("chess")), (1, choir()), (3, poets())])
+  mine.take_in(readme_draws(), returned)
+  expect mine.spent() == 21 and mine.save() == returned.save()
+}
+
+test "a contradiction is a conflict, and a later return doesn't undo its settlement" {
+  var mine = worked(readme_draws(), [(0, chess()), (1, choir())])
+  first = worked(readme_draws(), [(2, chess(30.0))])
+  mine.take_in(readme_draws(), first)
+  expect mine.spent() == 18 and mine.conflicts() is [:reports_differ("chess")]
+  expect mine.reports("chess") == [chess_report(24.0), chess_report(30.0)]
+  expect mine.estimate(:even) fails :unsettled(_)
+
+  mine.settle(chess_report(24.0))
+  mine.take_in(first, worked(first, [(3, poets())]))
+  expect mine.conflicts().is_empty() and has_usual_totals(mine)
+}
+
+test "the higher outcome is kept, whoever has it" {
+  var mine = worked(readme_draws(), [(1, :no_answer), (3, poets())])
+  mine.take_in(readme_draws(), worked(readme_draws(), [(1, choir()), (3, :no_answer)]))
+  expect standings(mine) == [Standing.waiting, :answered, :waiting, :answered]
+}
+
+test "different findings refuse the whole, until I reopen them" {
+  var mine = worked(readme_draws(), [(1, :ineligible), (3, answer("writers", ["library"], [9.0]))])
+  returned = worked(readme_draws(), [(0, chess()), (1, choir()), (3, poets())])
+  expect refusal(mine, readme_draws(), returned) == :findings_differ([1, 3])
+
+  mine.reopen(1)
+  mine.reopen(3)
+  mine.take_in(readme_draws(), returned)
+  expect standings(mine) == [Standing.answered, :answered, :waiting, :answered]
+}
+
+test "work on a member that I've reopened is left out, before findings are compared" {
+  start = worked(readme_draws(), [(0, chess())])
+  returned = worked(start, [(2, each(:same_as("chess"), chess(25.0))), (1, choir())])
+  var mine = copy start
+  mine.reopen(0)
+  standing = each(Standing.waiting, :ineligible)
+  if standing == :ineligible { mine.record(2, :ineligible) }
+
+  mine.take_in(start, returned)
+  expect standings(mine) == [Standing.waiting, :answered, standing, :waiting]
+  expect mine.reports("chess").is_empty() and mine.spent() == 26
+}
+
+test "an interviewer can't correct their start, or draw more" {
+  start = worked(readme_draws(), [(0, chess())])
+  returned = worked(start, [(2, :same_as("chess")), (1, choir())])
+  var mine = copy start, settled = copy returned, redrawn = copy returned, reopened = copy returned
+  mine.reopen(0)
+  settled.settle(chess_report(25.0))
+  _ = draw_in_order(edit redrawn, [1, 0])
+  reopened.reopen(0)
+
+  expect refusal(mine, start, settled) == :report_changed("chess")
+  expect refusal(mine, start, redrawn) == :return_has_other_draws
+  expect refusal(mine, start, reopened) == :finding_changed(0)
+  expect refusal(mine, start, worked(reopened, [(0, :ineligible)])) == :finding_changed(0)
+  expect refusal(mine, start, worked(reopened, [(0, :declined("chess"))]))
+    == :report_changed("chess")
+}
+
+type Difference = budget | measure | extra_list | order | list_name | cost | undrawn_entry
+
+test "a copy with another budget, other measures or other lists is refused" {
+  var lists = readme_lists(), budget = 26, measure = "people"
+  match each(Difference.all) {
+    :budget => budget = 27
+    :measure => measure = "members"
+    :extra_list => lists.push(SourceList { name: "web", entries: [], cost: 1 })
+    :order => lists.reverse()
+    :list_name => lists[1].name = "school"
+    :cost => lists[1].cost = 7
+    :undrawn_entry => lists[1].entries[2] = "Go Club"
+  }
+
+  var other = Survey.new(lists, budget, [measure])
+  _ = draw_in_order(edit other, lists.map(list => min(list.entries.size, 2)))
+  mine = readme_draws()
+  expect refusal(mine, other, other) == :other_survey
+  expect refusal(mine, other, mine) == :other_survey
+  expect refusal(mine, mine, other) == :other_survey
+}
+
+test "the start's draws have to be my first ones, and the return's" {
+  undrawn = Survey.new(readme_lists(), 26, ["people"])
+  var other = copy undrawn
+  _ = other.draw([2, 2], [0.9, 0.27, 0.08, 0.41])
+  mine = readme_draws()
+  expect refusal(mine, other, other) == :start_has_other_draws
+  expect refusal(undrawn, mine, mine) == :start_has_other_draws
+  expect refusal(mine, mine, each(other, undrawn)) == :return_has_other_draws
+}
+
+test "I can go on drawing while an interviewer works" {
+  start = readme_draws(31)
+  var mine = copy start
+  expect mine.draw([1, 0], [0.9])[0].entry == "Bridge"
+  mine.record(4, :declined("chess"))
+  mine.take_in(start, worked(start, [(0, chess()), (2, :same_as("chess"))]))
+  expect mine.draws().map(draw => draw.charge) == [0, 5, 0, 8, 5]
+  expect standings(mine)[4] == :answered
+}
