@@ -1,5 +1,5 @@
 // Runs generated fieldwork through the package, and through a notebook that's kept by hand.
-import multiframe { Conflict, Report, Standing, Survey, Totals, Weighting }
+import multiframe { Conflict, Problem, Report, Standing, Survey, Totals, Weighting }
 import ./helpers { answer, draw_in_order, numbered }
 
 // There are few of everything, so that steps often meet.
@@ -276,5 +276,119 @@ test "charges, conflicts and totals match a notebook" (steps: [Step; 30]) {
     expect_conflicts(survey, notebook)
     expect_draws(survey, notebook)
     expect_totals(survey, notebook)
+  }
+}
+
+// What a notebook says came of a draw.
+type Noted = waiting | no_answer | ineligible | found(Club)
+
+fn Notebook.noted(self, id: Int) -> Noted {
+  call = @calls.first_where(each => each.id == id) else return :waiting
+  if call.club is some(club) { return :found(club) }
+  if call.is_ineligible { :ineligible } else { :no_answer }
+}
+
+fn Noted.is_finding(self) -> Bool { self is :ineligible | :found(_) }
+
+// Copies an interviewer's new lines into my notebook, after my own, or says why it can't.
+// Entries are drawn in order, so the directories are enough to say whether draws are the same.
+fn Notebook.copy_in(edit self, start: Notebook, returned: Notebook) -> Problem? {
+  if @drawn.first_items(start.drawn.size) != start.drawn { return :start_has_other_draws }
+  if returned.drawn != start.drawn { return :return_has_other_draws }
+  for id in 0..start.drawn.size {
+    if start.noted(id).is_finding() and returned.noted(id) != start.noted(id) {
+      return :finding_changed(id)
+    }
+  }
+
+  if start.said.any(line => not returned.said.has(line)) { return :report_changed("") }
+
+  dropped = Club.all.filter(club => start.has_met(club) and not @has_met(club))
+  calls = returned.calls.filter(
+    call => returned.noted(call.id) != start.noted(call.id) and dropped.all(it => call.club != it)
+  )
+
+  disputed = calls
+    .map(call => call.id)
+    .sorted()
+    .filter(
+      id => @noted(id).is_finding()
+        and returned.noted(id).is_finding()
+        and @noted(id) != returned.noted(id)
+    )
+  if not disputed.is_empty() { return :findings_differ(disputed) }
+
+  for call in calls {
+    mine = @noted(call.id)
+    if mine == :waiting or (mine == :no_answer and returned.noted(call.id).is_finding()) {
+      @calls.retain(other => other.id != call.id)
+      @calls.push(call)
+    }
+  }
+
+  @said += returned.said.filter(line => not start.said.has(line) and not dropped.has(line.0))
+  none
+}
+
+data Fieldwork { survey: Survey, notebook: Notebook }
+
+fn Fieldwork.apply_all(edit self, steps: [Step]) {
+  for step in steps { apply(step, edit @survey, edit @notebook) }
+}
+
+fn Fieldwork.mailed(self) -> Fieldwork {
+  Fieldwork { survey: Survey.restore(@survey.save()), notebook: @notebook }
+}
+
+fn expect_take_in(edit mine: Fieldwork, start: Fieldwork, returned: Fieldwork) {
+  before = copy mine.survey
+  expected = mine.notebook.copy_in(start.notebook, returned.notebook)
+  mine.survey.take_in(start.survey, returned.survey) catch problem {
+    expect expected == if problem is :report_changed(_) { :report_changed("") } else { problem }
+    expect mine.survey.save() == before.save()
+    return
+  }
+
+  expect expected is none and mine.survey.spent() <= before.spent()
+  var again = mine.mailed().survey
+  again.take_in(start.survey, returned.survey)
+  expect again.save() == mine.survey.save()
+}
+
+type FewSteps = List<Step> where it.size <= 3
+type Interviewer = ann | bo
+
+// An interviewer and I both work, and I take in what they send. They then go on from what they
+// sent, from a new save of mine, or without changing their start.
+data Exchange { interviewer: Interviewer, mine: FewSteps, theirs: FewSteps, next_start: NextStart }
+type NextStart = their_return | my_save | unchanged
+
+test "taking in work matches copying lines between notebooks" (exchanges: [Exchange; 12]) {
+  var mine = Fieldwork {
+    survey: Survey.new(Directory.all.map(it => numbered(it.name, it.size, it.cost)), budget),
+    notebook: Notebook { drawn: [], calls: [], said: [] },
+  }
+
+  mine.apply_all([:draw(:a), :draw(:b), :draw(:a), :draw(:b)])
+  var starts = [mine.mailed(), mine.mailed()], copies = [mine.mailed(), mine.mailed()]
+  for exchange in exchanges {
+    edit start = starts[Int(exchange.interviewer)]
+    edit theirs = copies[Int(exchange.interviewer)]
+    mine.apply_all(exchange.mine)
+    theirs.apply_all(exchange.theirs)
+    expect_take_in(edit mine, start, theirs.mailed())
+
+    expect mine.survey.spent() == mine.notebook.bill()
+    expect_conflicts(mine.survey, mine.notebook)
+    expect_draws(mine.survey, mine.notebook)
+    expect_totals(mine.survey, mine.notebook)
+    match exchange.next_start {
+      :their_return => start = theirs.mailed()
+      :my_save => {
+        start = mine.mailed()
+        theirs = mine.mailed()
+      }
+      :unchanged => {}
+    }
   }
 }
