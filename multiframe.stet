@@ -12,9 +12,13 @@ import ./core/conflicts {
 }
 import ./core/estimator { WeightedDomain }
 import ./core/findings { reports_true_shares, summarize }
-import ./core/ledger { Ledger, Money, Row, Status, are_first_draws, keeps_draws }
+import ./core/ledger {
+  Ledger, Money, Row, Status, are_at_odds, are_first_draws, keeps_draws, keeps_higher,
+}
 import ./core/problem
-import ./core/profiles { Profile, Profiles, are_all_different, are_sound, has_report, keeps_others }
+import ./core/profiles {
+  Profile, Profiles, are_all_different, are_sound, has_report, keeps_others, keeps_reports,
+}
 import ./core/sample { Figure, ListSample, Sample, group_by_domain }
 import ./core/shares { Shares }
 import ./core/urn { Urn, is_random_number }

@@ -84,8 +84,15 @@ fn read_saved(text: Str) -> SavedSurvey fails Problem {
 
 // Takes each draw's entry out of its urn again, and returns the draws as rows for a ledger.
 fn redraw(edit sources: [Source], draws: [SavedDraw]) -> List<Row> fails Problem {
+  proved require every source in sources { source.urn.drawn == 0 }
+
+  claim if succeeds { are_drawn_from(result, sources) }
+  claim keeps_order(old sources, sources)
+
   var rows = List<Row>()
   for id, draw in draws {
+    invariant are_drawn_from(rows, sources) and keeps_order(old sources, sources)
+
     if draw.list >= sources.size { fail :invalid_save("draw {id} is from an unknown list") }
     if not sources[draw.list].urn.draw_if_next(draw.entry) {
       fail :invalid_save("draw {id} is of {draw.entry}, which isn't its list's next undrawn entry")
@@ -102,10 +109,26 @@ fn redraw(edit sources: [Source], draws: [SavedDraw]) -> List<Row> fails Problem
       fail :invalid_save("draw {id} led to a member whose identity is blank")
     }
 
+    proof distinct_push(rows, row, each => (each.list, each.entry))
     rows.push(row)
   }
 
   rows
+}
+
+// Whether the rows are just the entries that the urns have given, each once.
+spec fn are_drawn_from(rows: [Row], sources: [Source]) -> Bool {
+  rows.all_distinct(row => (row.list, row.entry))
+    and every row in rows { row.list < sources.size and sources[row.list].gave(row) }
+    and every list, source in sources { source.urn.drawn == rows.count(row => row.list == list) }
+}
+
+spec fn keeps_order(before: [Source], after: [Source]) -> Bool {
+  after.size == before.size and every list, source in before {
+    after[list].name == source.name
+      and after[list].cost == source.cost
+      and after[list].urn.entries == source.urn.entries
+  }
 }
 
 // A debt is allowed, since any refund may have been spent and then taken back. But when a draw was

@@ -5,6 +5,18 @@ part of multiframe
 // Takes in what was recorded in `returned` since `start`, which is the copy that the interviewer
 // began from or last sent. Nothing that the start already had is taken.
 pub fn Survey.take_in(edit self, start: Survey, returned: Survey) fails Problem {
+  // It never costs me money, a finding or a report.
+  claim @spent() <= old @spent()
+  claim @ledger.rows.size == (old @ledger.rows).size
+  claim every id, row in old @ledger.rows { not row.status.is_finding() or @ledger.rows[id] == row }
+  claim keeps_reports(old @profiles, @profiles)
+
+  claim if succeeds {
+    every id, row in old @ledger.rows {
+      keeps_higher(row.status, (old self).their_work(start, returned, id), @ledger.rows[id].status)
+    }
+  }
+
   if not (@has_setup_of(start) and @has_setup_of(returned)) { fail :other_survey }
   if not are_first_draws(start.ledger.rows, @ledger.rows) { fail :start_has_other_draws }
   returned.check_follows(start)
@@ -14,10 +26,37 @@ pub fn Survey.take_in(edit self, start: Survey, returned: Survey) fails Problem 
   if not disputed.is_empty() { fail :findings_differ(disputed) }
 
   @ledger.take_in(work)
+  @take_in_reports(start, returned)
+}
+
+// Whether the start knows the member, and I no longer do.
+spec fn Survey.has_dropped(self, start: Survey, member: Text) -> Bool {
+  start.ledger.has_identified(member) and not @ledger.has_identified(member)
+}
+
+spec fn Survey.their_work(self, start: Survey, returned: Survey, id: Int) -> Status {
+  before = start.ledger.rows.get(id) else return :waiting
+  after = returned.ledger.rows.get(id) else return :waiting
+  if after.member() is some(member) and @has_dropped(start, member) { return :waiting }
+  if after.status.is_same_outcome(before.status) { :waiting } else { after.status }
+}
+
+// Once the outcomes are in, the only members that I don't know are those that were left out.
+fn Survey.take_in_reports(edit self, start: Survey, returned: Survey) {
+  proved require returned.sources.size == @sources.size
+
+  claim identical(self, Survey { ..old self, profiles: @profiles })
+  claim keeps_reports(old @profiles, @profiles)
+
   for member, versions in returned.profiles {
-    // By now, the only members that are unknown are those whose draws were left out.
+    invariant identical(self, Survey { ..old self, profiles: @profiles })
+    invariant keeps_reports(old @profiles, @profiles)
+
     if not @ledger.knows(member) { continue }
     for profile in versions {
+      invariant identical(self, Survey { ..old self, profiles: @profiles })
+      invariant keeps_reports(old @profiles, @profiles)
+
       if not has_report(start.profiles, member, profile) {
         @profiles.get_or_insert(member, []).push_unique(profile)
       }
@@ -62,6 +101,9 @@ fn Survey.check_follows(self, start: Survey) fails Problem {
 // The return's status for each draw that's the interviewer's work, and `waiting` for the others.
 // Work on a member that has been reopened since the start is left out.
 fn Survey.new_statuses(self, start: Survey, returned: Survey) -> List<Status> {
+  claim result.size == returned.ledger.rows.size
+  claim every id, status in result { status == @their_work(start, returned, id) }
+
   List.filled_by(returned.ledger.rows.size, id => {
     row = returned.ledger.rows[id]
     is_old = row.status.is_same_outcome(start.ledger.rows[id].status)

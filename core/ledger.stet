@@ -19,11 +19,27 @@ pub fn Status.is_finding(self) -> Bool { self is :ineligible | :contact(_) | :re
 
 // Which of a member's draws is charged is no part of their outcomes.
 pub fn Status.is_same_outcome(self, other: Status) -> Bool {
+  claim result
+    == (self == other
+      or (self is :contact(ours) and other == :repeat(ours))
+      or (self is :repeat(ours) and other == :contact(ours)))
+
   match self {
     :contact(member) | :repeat(member) =>
       other is :contact(named) | :repeat(named) and named == member
     :waiting | :no_answer | :ineligible => other == self
   }
+}
+
+// Whether a draw has their outcome if it ranks above ours, and is otherwise as we had it.
+pub spec fn keeps_higher(ours: Status, theirs: Status, kept: Status) -> Bool {
+  is_higher =
+    (ours is :waiting and theirs is not :waiting) or (ours is :no_answer and theirs.is_finding())
+  if is_higher { kept.is_same_outcome(theirs) } else { kept == ours }
+}
+
+pub spec fn are_at_odds(ours: Status, theirs: Status) -> Bool {
+  ours.is_finding() and theirs.is_finding() and not ours.is_same_outcome(theirs)
 }
 
 // A draw's id is the position of its row. `list` is a position among the survey's lists.
@@ -106,6 +122,8 @@ pub data Mischarged { member: Text }
 
 // The ledger that has these rows.
 pub fn Ledger.of(take rows: List<Row>) -> Ledger fails Mischarged {
+  claim if succeeds { result.rows == old rows }
+
   var contacted = Set<Text>()
   for row in rows {
     :contact(member) = row.status else continue
@@ -182,6 +200,10 @@ pub fn Ledger.forget(edit self, member: Str) {
 pub fn Ledger.disputed_by(self, statuses: [Status]) -> List<Int> {
   require statuses.size <= @rows.size
 
+  claim every id: Int {
+    result.has(id) == (0 <= id < statuses.size and are_at_odds(@rows[id].status, statuses[id]))
+  }
+
   var ids = List<Int>()
   for id, theirs in statuses {
     ours = @rows[id].status
@@ -197,18 +219,51 @@ pub fn Ledger.disputed_by(self, statuses: [Status]) -> List<Int> {
 pub fn Ledger.take_in(edit self, statuses: [Status]) {
   require statuses.size <= @rows.size
 
+  claim @spent <= old @spent
+  claim every id, row in old @rows {
+    keeps_higher(row.status, statuses.get(id) else :waiting, @rows[id].status)
+  }
+
   // The repeats go last, so that a new member is charged for the same draw as in `statuses`.
   for id, status in statuses {
+    invariant keeps_draws(old @rows, @rows)
+      and @rows.size == (old @rows).size
+      and @spent <= old @spent
+    invariant every other, row in old @rows {
+      is_done = other < id and statuses[other] is not :repeat(_)
+      keeps_higher(
+        row.status,
+        if is_done { statuses[other] } else { :waiting },
+        @rows[other].status,
+      )
+    }
+
     if status is not :repeat(_) { @raise(id, status) }
   }
 
   for id, status in statuses {
+    invariant keeps_draws(old @rows, @rows)
+      and @rows.size == (old @rows).size
+      and @spent <= old @spent
+    invariant every other, row in old @rows {
+      is_done = other < statuses.size and (other < id or statuses[other] is not :repeat(_))
+      keeps_higher(
+        row.status,
+        if is_done { statuses[other] } else { :waiting },
+        @rows[other].status,
+      )
+    }
+
     if status is :repeat(_) { @raise(id, status) }
   }
 }
 
 fn Ledger.raise(edit self, id: Size, status: Status) {
   require id < @rows.size
+
+  claim @spent <= old @spent
+  claim keeps_higher((old @rows)[id].status, status, @rows[id].status)
+  claim every other, row in old @rows { other == id or @rows[other] == row }
 
   if status.rank() <= @rows[id].status.rank() { return }
   @reopen(id)

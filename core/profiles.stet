@@ -12,6 +12,13 @@ pub fn has_report(profiles: Profiles, member: Str, profile: Profile) -> Bool {
   profiles.get(member) is some(versions) and versions.has(profile)
 }
 
+// Whether every member's reports are still there, ahead of any new ones.
+pub spec fn keeps_reports(before: Profiles, after: Profiles) -> Bool {
+  every member, versions in before {
+    after.get(member) is some(now) and versions.is_prefix_of(now)
+  }
+}
+
 // Whether every member but this one has the reports that it had.
 pub spec fn keeps_others(before: Profiles, after: Profiles, member: Text) -> Bool {
   every other: Text {
@@ -32,6 +39,10 @@ pub spec fn are_all_different(versions: [Profile], list_count: Int) -> Bool {
 
 // Whether a member could have these reports, in a survey with this many lists and measures.
 pub fn are_sound(versions: [Profile], list_count: Size, measure_count: Size) -> Bool {
+  claim if result {
+    versions.size > 0 and are_all_different(versions, list_count)
+  }
+
   for at, profile in versions {
     fits = profile.lists.is_sorted()
       and profile.lists.all(list => list < list_count)

@@ -40,6 +40,12 @@ pub fn Urn.draw(edit self, random_number: F64) -> Text {
 
 // Draws this entry if it's the first of those that are left, which leaves their order as it is.
 pub fn Urn.draw_if_next(edit self, entry: Str) -> Bool {
+  claim @entries == old @entries
+  claim @drawn == old @drawn + if result { 1 } else { 0 }
+  claim if result {
+    @entries[..@drawn] == @entries[..old @drawn] + [entry] and not (old self).has_given(entry)
+  }
+
   if @entries.get(@drawn) != entry { return false }
   @drawn += 1
   true
