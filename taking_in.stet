@@ -17,6 +17,28 @@ pub fn Survey.take_in(edit self, start: Survey, returned: Survey) fails Problem 
     }
   }
 
+  // It gains just the reports that the start lacks, from members that weren't left out.
+  claim if succeeds {
+    every member: Text {
+      every profile: Profile {
+        has_report(@profiles, member, profile)
+          == (has_report(old @profiles, member, profile)
+            or (is_new_report(start, returned, member, profile)
+              and not (old self).has_dropped(start, member)))
+      }
+    }
+  }
+
+  // Nothing else is refused, and a contradiction isn't.
+  claim succeeds
+    == ((old self).is_copied_by(start)
+      and (old self).is_copied_by(returned)
+      and keeps_draws(start.ledger.rows, old @ledger.rows)
+      and returned.only_adds_to(start)
+      and every id, row in old @ledger.rows {
+        not are_at_odds(row.status, (old self).their_work(start, returned, id))
+      })
+
   if not (@has_setup_of(start) and @has_setup_of(returned)) { fail :other_survey }
   if not are_first_draws(start.ledger.rows, @ledger.rows) { fail :start_has_other_draws }
   returned.check_follows(start)
@@ -27,6 +49,26 @@ pub fn Survey.take_in(edit self, start: Survey, returned: Survey) fails Problem 
 
   @ledger.take_in(work)
   @take_in_reports(start, returned)
+}
+
+spec fn Survey.is_copied_by(self, other: Survey) -> Bool {
+  other.budget == @budget and other.measures == @measures and keeps_lists(@sources, other.sources)
+}
+
+// Whether this has just the start's draws, and all of its findings and reports.
+spec fn Survey.only_adds_to(self, start: Survey) -> Bool {
+  @ledger.rows.size == start.ledger.rows.size
+    and keeps_draws(start.ledger.rows, @ledger.rows)
+    and every id, row in start.ledger.rows {
+      not row.status.is_finding() or row.status.is_same_outcome(@ledger.rows[id].status)
+    }
+    and every member, versions in start.profiles {
+      every profile in versions { has_report(@profiles, member, profile) }
+    }
+}
+
+spec fn is_new_report(start: Survey, returned: Survey, member: Text, profile: Profile) -> Bool {
+  has_report(returned.profiles, member, profile) and not has_report(start.profiles, member, profile)
 }
 
 // Whether the start knows the member, and I no longer do.
@@ -47,24 +89,63 @@ fn Survey.take_in_reports(edit self, start: Survey, returned: Survey) {
 
   claim identical(self, Survey { ..old self, profiles: @profiles })
   claim keeps_reports(old @profiles, @profiles)
+  claim every member: Text {
+    every profile: Profile {
+      has_report(@profiles, member, profile)
+        == (has_report(old @profiles, member, profile)
+          or (is_new_report(start, returned, member, profile) and @ledger.has_identified(member)))
+    }
+  }
 
   for member, versions in returned.profiles {
     invariant identical(self, Survey { ..old self, profiles: @profiles })
     invariant keeps_reports(old @profiles, @profiles)
-
-    if not @ledger.knows(member) { continue }
-    for profile in versions {
-      invariant identical(self, Survey { ..old self, profiles: @profiles })
-      invariant keeps_reports(old @profiles, @profiles)
-
-      if not has_report(start.profiles, member, profile) {
-        @profiles.get_or_insert(member, []).push_unique(profile)
+    invariant every other: Text {
+      every profile: Profile {
+        has_report(@profiles, other, profile)
+          == (has_report(old @profiles, other, profile)
+            or (not _rest.has(other)
+              and is_new_report(start, returned, other, profile)
+              and @ledger.has_identified(other)))
       }
+    }
+
+    if @ledger.knows(member) {
+      @add_reports(member, versions, start.profiles.get(member) else [])
     }
   }
 }
 
+// Records each of a member's `versions` that isn't among those that were `sent` before.
+fn Survey.add_reports(edit self, member: Text, versions: [Profile], sent: [Profile]) {
+  proved require @ledger.has_identified(member)
+  proved require every profile in versions { profile.is_normal(@sources.size) }
+
+  claim identical(self, Survey { ..old self, profiles: @profiles })
+  claim keeps_reports(old @profiles, @profiles) and keeps_others(old @profiles, @profiles, member)
+  claim every profile: Profile {
+    has_report(@profiles, member, profile)
+      == (has_report(old @profiles, member, profile)
+        or (versions.has(profile) and not sent.has(profile)))
+  }
+
+  for at, next in versions {
+    invariant identical(self, Survey { ..old self, profiles: @profiles })
+    invariant keeps_reports(old @profiles, @profiles)
+      and keeps_others(old @profiles, @profiles, member)
+    invariant every profile: Profile {
+      has_report(@profiles, member, profile)
+        == (has_report(old @profiles, member, profile)
+          or (versions[..at].has(profile) and not sent.has(profile)))
+    }
+
+    if not sent.has(next) { @profiles.get_or_insert(member, []).push_unique(next) }
+  }
+}
+
 fn Survey.has_setup_of(self, other: Survey) -> Bool {
+  claim result == @is_copied_by(other)
+
   @budget == other.budget
     and @measures == other.measures
     and @sources.size == other.sources.size
@@ -73,6 +154,11 @@ fn Survey.has_setup_of(self, other: Survey) -> Bool {
 
 // Drawing reorders a list's entries, so their order doesn't count.
 fn Source.is_same_list(self, other: Source) -> Bool {
+  claim result
+    == (@name == other.name
+      and @cost == other.cost
+      and is_permutation(other.urn.entries, @urn.entries))
+
   @name == other.name
     and @cost == other.cost
     and @urn.entries.sorted() == other.urn.entries.sorted()
@@ -80,6 +166,10 @@ fn Source.is_same_list(self, other: Source) -> Bool {
 
 // An interviewer may only add to their start, since a draw or a correction couldn't be taken in.
 fn Survey.check_follows(self, start: Survey) fails Problem {
+  proved require keeps_lists(start.sources, @sources)
+
+  claim succeeds == @only_adds_to(start)
+
   if @ledger.rows.size != start.ledger.rows.size
       or not are_first_draws(start.ledger.rows, @ledger.rows) {
     fail :return_has_other_draws
