@@ -23,10 +23,66 @@ SavedSurvey is Json { is_saved = true }
 
 data SavedDraw { list: Size, entry: Text, status: Status }
 
+spec fn SavedSurvey.describes(self, survey: Survey) -> Bool {
+  @budget == survey.budget
+    and @measures == survey.measures
+    and @lists.size == survey.sources.size
+    and every at, source in survey.sources {
+      @lists[at].name == source.name
+        and @lists[at].cost == source.cost
+        and @lists[at].entries == source.urn.entries
+    }
+    and are_rows_of(survey.ledger.rows, @draws)
+    and identical(@reports, survey.profiles)
+}
+
+spec fn are_rows_of(rows: [Row], draws: [SavedDraw]) -> Bool {
+  rows.size == draws.size and every id, draw in draws {
+    rows[id].list == draw.list and rows[id].entry == draw.entry and rows[id].status == draw.status
+  }
+}
+
+// A restored survey has all that the original had, in the same order and to the last bit. That
+// leaves only the ledger's set of members, which follows from its rows and is never listed.
+pub proof fn restores_as_saved(survey: Survey) {
+  claim if Survey.restore(survey.save()) returns restored { restored.is_twin_of(survey) } by {
+    if survey.save() returns text {
+      if Survey.restore(text) returns restored {
+        if read_saved(text) returns saved { describes_only_twins(saved, restored, survey) }
+      }
+    }
+  }
+}
+
+spec fn Survey.is_twin_of(self, other: Survey) -> Bool {
+  @budget == other.budget
+    and @measures == other.measures
+    and identical(@sources, other.sources)
+    and @ledger.rows == other.ledger.rows
+    and @ledger.spent == other.ledger.spent
+    and identical(@profiles, other.profiles)
+}
+
+proof fn describes_only_twins(saved: SavedSurvey, one: Survey, other: Survey) {
+  require saved.describes(one), saved.describes(other)
+
+  claim one.is_twin_of(other)
+
+  prove one.ledger.rows == other.ledger.rows
+  prove every at, source in one.sources { identical(source, other.sources[at]) }
+}
+
 // Returns a text that holds the whole survey, at whatever stage it is.
-pub fn Survey.save(self) -> Text { json.encode(@saved()) }
+pub fn Survey.save(self) -> Text {
+  claim if read_saved(result) returns saved { saved.describes(self) }
+
+  proof maps_go_by_entries()
+  json.encode(@saved())
+}
 
 fn Survey.saved(self) -> SavedSurvey {
+  claim result.describes(self)
+
   SavedSurvey {
     version: form_version,
     budget: @budget,
@@ -47,8 +103,11 @@ fn Survey.saved(self) -> SavedSurvey {
 
 // Returns the survey that was saved as this text. The text may have been damaged or edited, so it's
 // checked against all of a survey's rules.
-pub fn Survey.restore(text: Str) -> Survey fails Problem {
-  saved = read_saved(text)
+pub fn Survey.restore(text: Str) -> Survey fails Problem { rebuild(read_saved(text)) }
+
+fn rebuild(take saved: SavedSurvey) -> Survey fails Problem {
+  claim if succeeds { (old saved).describes(result) }
+
   blank = Survey.new(saved.lists, saved.budget, saved.measures) catch problem {
     fail :invalid_save("{problem}")
   }
@@ -86,12 +145,16 @@ fn read_saved(text: Str) -> SavedSurvey fails Problem {
 fn redraw(edit sources: [Source], draws: [SavedDraw]) -> List<Row> fails Problem {
   proved require every source in sources { source.urn.drawn == 0 }
 
-  claim if succeeds { are_drawn_from(result, sources) }
+  claim if succeeds {
+    are_drawn_from(result, sources) and are_rows_of(result, draws)
+  }
+
   claim keeps_order(old sources, sources)
 
   var rows = List<Row>()
   for id, draw in draws {
     invariant are_drawn_from(rows, sources) and keeps_order(old sources, sources)
+    invariant are_rows_of(rows, draws[..id])
 
     if draw.list >= sources.size { fail :invalid_save("draw {id} is from an unknown list") }
     if not sources[draw.list].urn.draw_if_next(draw.entry) {
