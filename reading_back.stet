@@ -33,6 +33,8 @@ pub fn Survey.measures(self) -> List<Text> { @measures }
 
 // Every draw, in order of id.
 pub fn Survey.draws(self) -> List<DrawState> {
+  claim result.size == @ledger.rows.size and result.sum(draw => draw.charge) == @spent()
+
   List.filled_by(@ledger.rows.size, id => {
     row = @ledger.rows[id]
     DrawState {

@@ -15,7 +15,11 @@ pub fn Status.rank(self) -> Int {
   }
 }
 
-pub fn Status.is_finding(self) -> Bool { self is :ineligible | :contact(_) | :repeat(_) }
+pub fn Status.is_finding(self) -> Bool {
+  claim result == (self is not :waiting | :no_answer)
+
+  self is :ineligible | :contact(_) | :repeat(_)
+}
 
 // Which of a member's draws is charged is no part of their outcomes.
 pub fn Status.is_same_outcome(self, other: Status) -> Bool {

@@ -9,6 +9,8 @@ pub fn Profile.entries_in(self, list: Size) -> Size { @lists.count(each => each 
 pub type Profiles = Map<Text, List<Profile>>
 
 pub fn has_report(profiles: Profiles, member: Str, profile: Profile) -> Bool {
+  claim result == (profiles.has(member) and any each in profiles[member] { each == profile })
+
   profiles.get(member) is some(versions) and versions.has(profile)
 }
 

@@ -40,6 +40,7 @@ pub fn Urn.draw(edit self, random_number: F64) -> Text {
 
 // Draws this entry if it's the first of those that are left, which leaves their order as it is.
 pub fn Urn.draw_if_next(edit self, entry: Str) -> Bool {
+  claim result == (old @drawn < @entries.size and @entries[old @drawn] == entry)
   claim @entries == old @entries
   claim @drawn == old @drawn + if result { 1 } else { 0 }
   claim if result {
