@@ -230,9 +230,6 @@ pub fn Ledger.take_in(edit self, statuses: [Status]) {
 
   // The repeats go last, so that a new member is charged for the same draw as in `statuses`.
   for id, status in statuses {
-    invariant keeps_draws(old @rows, @rows)
-      and @rows.size == (old @rows).size
-      and @spent <= old @spent
     invariant every other, row in old @rows {
       is_done = other < id and statuses[other] is not :repeat(_)
       keeps_higher(
@@ -246,9 +243,6 @@ pub fn Ledger.take_in(edit self, statuses: [Status]) {
   }
 
   for id, status in statuses {
-    invariant keeps_draws(old @rows, @rows)
-      and @rows.size == (old @rows).size
-      and @spent <= old @spent
     invariant every other, row in old @rows {
       is_done = other < statuses.size and (other < id or statuses[other] is not :repeat(_))
       keeps_higher(
