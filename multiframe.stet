@@ -16,8 +16,9 @@ import ./core/ledger {
   Ledger, Money, Row, Status, are_at_odds, are_first_draws, keeps_draws, keeps_higher,
 }
 import ./core/problem
+import ./core/profile_set { ProfileSet }
 import ./core/profiles {
-  Profile, Profiles, are_all_different, are_sound, has_report, keeps_others, keeps_reports,
+  Profile, Profiles, are_all_different, has_report, keeps_others, keeps_reports,
 }
 import ./core/sample { Figure, ListSample, Sample, group_by_domain }
 import ./core/shares { Shares }

@@ -201,3 +201,24 @@ fn check_within_budget(rows: [Row], budget: Money) fails Problem {
     cheapest = if id == 0 { row.cost } else { min(cheapest, row.cost) }
   }
 }
+
+// Whether a member could have these reports, in a survey with this many lists and measures.
+fn are_sound(versions: [Profile], list_count: Size, measure_count: Size) -> Bool {
+  claim if result {
+    versions.size > 0 and are_all_different(versions, list_count)
+  }
+
+  var seen = ProfileSet.of([])
+  for at, profile in versions {
+    invariant every other: Profile { seen.holds(other) == versions[..at].has(other) }
+
+    fits = profile.lists.is_sorted()
+      and profile.lists.all(list => list < list_count)
+      and profile.values.size == measure_count
+      and profile.values.all(value => value.is_finite())
+    if not fits or seen.has(profile) { return false }
+    seen.add(profile)
+  }
+
+  not versions.is_empty()
+}

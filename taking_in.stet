@@ -129,7 +129,12 @@ fn Survey.add_reports(edit self, member: Text, versions: [Profile], sent: [Profi
         or (versions.has(profile) and not sent.has(profile)))
   }
 
+  var seen = ProfileSet.of(sent + (@profiles.get(member) else []))
   for at, next in versions {
+    invariant every profile: Profile {
+      seen.holds(profile) == (sent.has(profile) or has_report(@profiles, member, profile))
+    }
+
     invariant identical(self, Survey { ..old self, profiles: @profiles })
     invariant keeps_reports(old @profiles, @profiles)
       and keeps_others(old @profiles, @profiles, member)
@@ -139,7 +144,9 @@ fn Survey.add_reports(edit self, member: Text, versions: [Profile], sent: [Profi
           or (versions[..at].has(profile) and not sent.has(profile)))
     }
 
-    if not sent.has(next) { @profiles.get_or_insert(member, []).push_unique(next) }
+    if seen.has(next) { continue }
+    seen.add(next)
+    @profiles.get_or_insert(member, []).push(next)
   }
 }
 
@@ -182,9 +189,8 @@ fn Survey.check_follows(self, start: Survey) fails Problem {
   }
 
   for member, versions in start.profiles {
-    if not versions.all(profile => has_report(@profiles, member, profile)) {
-      fail :report_changed(member)
-    }
+    kept = ProfileSet.of(@profiles.get(member) else [])
+    if not versions.all(profile => kept.has(profile)) { fail :report_changed(member) }
   }
 }
 

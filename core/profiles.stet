@@ -8,9 +8,7 @@ pub fn Profile.entries_in(self, list: Size) -> Size { @lists.count(each => each 
 // Each member's different accounts of itself. Reports that agree are kept as one.
 pub type Profiles = Map<Text, List<Profile>>
 
-pub fn has_report(profiles: Profiles, member: Str, profile: Profile) -> Bool {
-  claim result == (profiles.has(member) and any each in profiles[member] { each == profile })
-
+pub spec fn has_report(profiles: Profiles, member: Text, profile: Profile) -> Bool {
   profiles.get(member) is some(versions) and versions.has(profile)
 }
 
@@ -37,21 +35,4 @@ pub spec fn are_all_different(versions: [Profile], list_count: Int) -> Bool {
   every at, profile in versions {
     profile.is_normal(list_count) and every earlier in 0..at { versions[earlier] != profile }
   }
-}
-
-// Whether a member could have these reports, in a survey with this many lists and measures.
-pub fn are_sound(versions: [Profile], list_count: Size, measure_count: Size) -> Bool {
-  claim if result {
-    versions.size > 0 and are_all_different(versions, list_count)
-  }
-
-  for at, profile in versions {
-    fits = profile.lists.is_sorted()
-      and profile.lists.all(list => list < list_count)
-      and profile.values.size == measure_count
-      and profile.values.all(value => value.is_finite())
-    if not fits or versions[..at].has(profile) { return false }
-  }
-
-  not versions.is_empty()
 }

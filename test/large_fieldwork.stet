@@ -24,6 +24,24 @@ fn was_quick(step: Str, edit since: MonotonicTime) -> Bool {
   took < 10s
 }
 
+// The slowest answers to compare are different ones that are all from one member. Recording so many
+// is slow too, so this puts them into the save of a survey in which that member has answered once.
+fn is_quick_with_one_member(take mine: Survey) -> Bool {
+  var theirs = copy mine
+  theirs.record(0, :answered(Report { member: "everyone", lists: [], values: [0.0] }))
+  for id in 1..draws { theirs.record(id, :same_as("everyone")) }
+  reports = List.filled_by(draws, n => "\{\"lists\":[],\"values\":[{n}]}")
+  text = theirs.save().replace(reports[0], reports.join(","))
+
+  var since = Clock.monotonic(), quick = List<Bool>()
+  returned = Survey.restore(text)
+  quick.push(was_quick("Restoring one member's reports", edit since))
+  mine.take_in(copy mine, returned)
+  mine.take_in(returned, returned)
+  quick.push(was_quick("Taking them in", edit since))
+  mine.reports("everyone").size == draws and not quick.has(false)
+}
+
 fn main() -> u8 {
   lists = [
     SourceList { name: "first", entries: List.filled_by(size, n => "{n}"), cost: 2 },
@@ -50,5 +68,5 @@ fn main() -> u8 {
   quick.push(was_quick("Listing", edit since))
 
   is_right = answered == draws and charged == theirs.spent() and mine.save() == text
-  if is_right and not quick.has(false) { 0 } else { 1 }
+  if is_right and not quick.has(false) and is_quick_with_one_member(start) { 0 } else { 1 }
 }

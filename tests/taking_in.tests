@@ -64,6 +64,12 @@ test "a contradiction is a conflict, and a later return doesn't undo its settlem
   expect mine.conflicts().is_empty() and has_usual_totals(mine)
 }
 
+test "a report of -0.0 agrees with one of 0.0, as it does when it's recorded" {
+  var mine = worked(readme_draws(), [(0, chess(0.0))])
+  mine.take_in(readme_draws(), worked(readme_draws(), [(2, chess(-0.0))]))
+  expect mine.reports("chess").size == 1
+}
+
 test "the higher outcome is kept, whoever has it" {
   var mine = worked(readme_draws(), [(1, :no_answer), (3, poets())])
   mine.take_in(readme_draws(), worked(readme_draws(), [(1, choir()), (3, :no_answer)]))
