@@ -98,7 +98,6 @@ fn Survey.take_in_reports(edit self, start: Survey, returned: Survey) {
   }
 
   for member, versions in returned.profiles {
-    invariant identical(self, Survey { ..old self, profiles: @profiles })
     invariant keeps_reports(old @profiles, @profiles)
     invariant every other: Text {
       every profile: Profile {
