@@ -1,7 +1,7 @@
 # Notes
 
 ## Open questions about the spec
-None.
+- **May a cut take the budget below what's spent?** The ticket allows a lower budget, and names only a negative one as refused. But the owner has settled that reopening is the only way to go over the budget, and the ticket doesn't lift that. So today such a cut is refused. If a sponsor cuts deeper, the nearest that I can give is what I've spent, which leaves nothing to draw with.
 
 ## Rules that must always hold
 1. Nobody is counted double: for every overlap, the shares given to its lists add up to exactly one, and none is negative.
@@ -14,12 +14,15 @@ None.
 8. A restored survey can't be told from the one that was saved, and every later release reads every earlier save.
 9. Whatever I restore or take in, each member is charged once, no entry is drawn twice, and contradictions block totals.
 10. Taking in work never raises what I've spent, and never loses a finding or a report of mine.
+11. Changing the budget changes no draw, charge, report, conflict or total.
+12. A change of budget that's refused gives a reason, and changes nothing.
 
 ## Other rules
 - A plan gives every list one draw before any gets a second, and a second, if the money left can buy it, before any gets more. It's refused if the amount can't cover the first ones.
 - A plan draws a free list whole, and keeps the money that can't buy another draw.
 - `plan_from_findings` credits each list with one more answer that varies like the average list, so a list with few answers can get more than one that has varied more. Lists with nothing left to draw aren't in that average.
 - While there's a debt, every plan and round is refused, even a free one.
+- A change of budget can't start a debt or add to one. During a debt, the same budget or any higher one is accepted, even if some debt is left.
 - A draw that gets no answer and no identity, or finds an ineligible entry, is still paid for.
 - While a member has only declined, its draws count as no answer in conflicts too, so another member may claim those entries.
 - Totals need one answer from each list that has entries. Standard errors need two, unless the list has only one entry.
@@ -28,7 +31,7 @@ None.
 - An overlap that no contacted member is in isn't listed.
 - Money is in whole units. Lists are refused if the cost of all their entries together doesn't fit in an Int.
 - Totals are refused if adding up a measure, or its standard error, overflows an F64.
-- A save may have a debt, but it's refused if a draw costs more than the budget less the cheapest earlier draw. No refunds could have paid for that one.
+- A save may have a debt, but it's refused if it has draws and its budget wouldn't pay for even the cheapest. No refunds or cuts could have led to that.
 - Two copies have the same lists if the lists come in the same order, with the same names, costs and entries. The order of a list's entries doesn't count, since drawing changes it.
 - A return that has lost or changed one of the start's findings or reports is refused even if I no longer know that member. One that reopened a draw and recorded the same again has lost nothing.
 - In `conflicts()`, members whose first reports were taken in come after mine, in the return's order.
@@ -40,5 +43,6 @@ The owner has settled these:
 - **Whose variance is lowered.** It's that of one figure, which the caller picks. The same shares then serve every figure, so that the parts add up to the totals.
 - **How far a plan trusts a pilot.** It allows that any list may hide members as large as another's, so it can leave a short list of giants partly undrawn.
 - **A pilot's answers count in the total that they planned.** That wastes no contact, but biases a rare measure downward.
+- **The budget can change** at any stage, up or down, by giving the whole new amount. Taking in work keeps my budget, whatever the start's and the return's are.
 - **A survey outlives the program.** It's saved as one text, at any stage, and the package still touches no files.
 - **An interviewer's work** is only what differs from their start, so an old copy doesn't undo what I've settled or reopened. Their outcome replaces mine only if it ranks higher: waiting, then no answer, then a finding. Different findings for a draw refuse the whole return, and contradictory reports don't.
