@@ -113,7 +113,10 @@ fn rebuild(take saved: SavedSurvey) -> Survey fails Problem {
 
   var sources = copy blank.sources
   rows = redraw(edit sources, saved.draws)
-  check_within_budget(rows, blank.budget)
+  if not covers_a_draw(blank.budget, rows) {
+    fail :invalid_save("the budget wouldn't pay for any of the draws")
+  }
+
   ledger = Ledger.of(rows) catch mischarged {
     fail :invalid_save("{mischarged.member} isn't charged for exactly one contact")
   }
@@ -189,17 +192,10 @@ spec fn keeps_order(before: [Source], after: [Source]) -> Bool {
   }
 }
 
-// A debt is allowed, since any refund may have been spent and then taken back. But when a draw was
-// made, at least one of those before it was being paid for.
-fn check_within_budget(rows: [Row], budget: Money) fails Problem {
-  var cheapest = 0
-  for id, row in rows {
-    if row.cost > budget - cheapest {
-      fail :invalid_save("the budget never had room for draw {id}")
-    }
-
-    cheapest = if id == 0 { row.cost } else { min(cheapest, row.cost) }
-  }
+// Any refund may have been spent, or cut from the budget, and then taken back. But some draw is
+// always charged, so no round or cut leaves a budget that wouldn't pay for the cheapest one.
+fn covers_a_draw(budget: Money, rows: [Row]) -> Bool {
+  rows.is_empty() or rows.any(row => row.cost <= budget)
 }
 
 // Whether a member could have these reports, in a survey with this many lists and measures.

@@ -162,8 +162,7 @@ test "a save that breaks a rule is refused, with the reason" {
   unsound = "a report from chess is missing, repeated or doesn't fit the survey"
   (before, after, reason) = each(
     (`"budget":50`, `"budget":-1`, "an amount of money can't be negative, and -1 is"),
-    (`"budget":50`, `"budget":4`, "the budget never had room for draw 0"),
-    (`"budget":50`, `"budget":12`, "the budget never had room for draw 3"),
+    (`"budget":50`, `"budget":4`, "the budget wouldn't pay for any of the draws"),
     (
       `"cost":8`,
       `"cost":9223372036854775807`,
@@ -187,6 +186,12 @@ test "a save that breaks a rule is refused, with the reason" {
   )
 
   expect refusal(before, after) == :invalid_save(reason)
+}
+
+test "a save is restored if its budget would pay for its cheapest draw" {
+  budget = each(5, 12)
+  survey = Survey.restore(version_1.replace(`"budget":50`, `"budget":` + "{budget}"))
+  expect survey.budget() == budget and survey.spent() == 31
 }
 
 test "a save in which draws 0 and 1 are both Chess Club is refused" {
