@@ -107,9 +107,10 @@ pub type Survey {
   // Reports that agree are kept as one, in whatever order they named their lists.
   claim every _, versions in @profiles { are_all_different(versions, @sources.size) }
 
+  claim every method except [set_budget] { @budget == old @budget }
+
   // Only taking back a refund can lead to a debt, or add to one.
-  claim every method { @budget == old @budget }
-  claim every method except [reopen] { @spent() <= max(@budget, old @spent()) }
+  claim every method except [reopen] { @spent() - @budget <= max(0, old @spent() - old @budget) }
 
   // A call that's refused changes nothing.
   claim every method {
@@ -200,6 +201,23 @@ pub fn Survey.remaining(self) -> Int {
   claim result + @ledger.spent == @budget
 
   @budget - @spent()
+}
+
+// Replaces the budget with this whole amount. A cut can't go below what has been spent.
+pub fn Survey.set_budget(edit self, amount: Int) fails Problem {
+  claim if succeeds {
+    @budget() == amount and @remaining() == amount - old @spent()
+  }
+
+  claim identical(self, Survey { ..old self, budget: @budget })
+
+  // The same budget or a higher one is accepted even if it leaves a debt.
+  claim succeeds == (amount >= 0 and (amount >= old @budget or amount >= old @spent()))
+
+  budget = money(amount)
+  least = min(@budget, @spent())
+  if budget < least { fail :budget_too_small(least) }
+  @budget = budget
 }
 
 // Divides an amount among the lists by their sizes and costs, and returns how many more entries to

@@ -35,6 +35,7 @@ pub type Problem =
   | finding_changed(Int)
   | report_changed(Text)
   | findings_differ(List<Int>)
+  | budget_too_small(Int)
 
 pub Problem is Shown {
   fn text(self) -> Text {
@@ -72,6 +73,7 @@ pub Problem is Shown {
       :finding_changed(id) => "the return has lost or changed the start's finding for draw {id}"
       :report_changed(member) => "the return has lost or changed a report from {member}"
       :findings_differ(ids) => "the return has different findings for the draws {ids}"
+      :budget_too_small(least) => "the budget can't be cut below {least}, which is spent already"
     }
   }
 }
