@@ -52,7 +52,7 @@ pub fn Survey.take_in(edit self, start: Survey, returned: Survey) fails Problem 
 }
 
 spec fn Survey.is_copied_by(self, other: Survey) -> Bool {
-  other.budget == @budget and other.measures == @measures and keeps_lists(@sources, other.sources)
+  other.measures == @measures and keeps_lists(@sources, other.sources)
 }
 
 // Whether this has just the start's draws, and all of its findings and reports.
@@ -149,11 +149,11 @@ fn Survey.add_reports(edit self, member: Text, versions: [Profile], sent: [Profi
   }
 }
 
+// Budgets aren't compared, since either may have changed while the interviewer was out.
 fn Survey.has_setup_of(self, other: Survey) -> Bool {
   claim result == @is_copied_by(other)
 
-  @budget == other.budget
-    and @measures == other.measures
+  @measures == other.measures
     and @sources.size == other.sources.size
     and every list, source in @sources { source.is_same_list(other.sources[list]) }
 }

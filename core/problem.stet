@@ -67,7 +67,7 @@ pub Problem is Shown {
       :malformed_save(reason) => "the text isn't a whole save: {reason}"
       :unknown_version(version) => "this release can't read a save of version {version}"
       :invalid_save(reason) => "the save breaks a survey's rules: {reason}"
-      :other_survey => "a copy has other lists, measures or budget than this survey"
+      :other_survey => "a copy has other lists or measures than this survey"
       :start_has_other_draws => "the start's draws aren't this survey's first ones"
       :return_has_other_draws => "the return has other draws than the start"
       :finding_changed(id) => "the return has lost or changed the start's finding for draw {id}"

@@ -117,23 +117,37 @@ test "an interviewer can't correct their start, or draw more" {
     == :report_changed("chess")
 }
 
-type Difference = budget | measure | extra_list | order | list_name | cost | undrawn_entry
+test "I keep my budget, whatever the start's and the return's are" {
+  (at_start, on_return) = each((26, 26), (26, 100), (27, 27))
+  start = readme_draws(at_start)
+  var returned = worked(start, [(2, chess()), (3, poets())])
+  returned.set_budget(on_return)
+  var mine = worked(readme_draws(), [(0, chess()), (1, choir())])
+  mine.set_budget(39)
 
-test "a copy with another budget, other measures or other lists is refused" {
-  var lists = readme_lists(), budget = 26, measure = "people"
+  mine.take_in(start, returned)
+  expect mine.budget() == 39 and mine.spent() == 18 and mine.remaining() == 21
+  expect has_usual_totals(mine)
+}
+
+type Difference = measure | extra_list | order | list_name | cost | first_cost | undrawn_entry
+
+test "a copy with other measures or other lists is refused" {
+  var lists = readme_lists(), measure = "people"
   match each(Difference.all) {
-    :budget => budget = 27
     :measure => measure = "members"
     :extra_list => lists.push(SourceList { name: "web", entries: [], cost: 1 })
     :order => lists.reverse()
     :list_name => lists[1].name = "school"
     :cost => lists[1].cost = 7
+    :first_cost => lists[0].cost = 4
     :undrawn_entry => lists[1].entries[2] = "Go Club"
   }
 
-  var other = Survey.new(lists, budget, [measure])
+  var other = Survey.new(lists, 26, [measure])
   _ = draw_in_order(edit other, lists.map(list => min(list.entries.size, 2)))
-  mine = readme_draws()
+  var mine = readme_draws()
+  mine.set_budget(each(26, 39))
   expect refusal(mine, other, other) == :other_survey
   expect refusal(mine, other, mine) == :other_survey
   expect refusal(mine, mine, other) == :other_survey
