@@ -1,5 +1,5 @@
 // Saves, restores, takes in and lists 100,000 answers from two lists of 300,000 entries, each
-// within the ten seconds that's allowed.
+// within the ten seconds that's allowed. It changes the budget once for each of them too.
 
 import multiframe { Report, SourceList, Survey }
 import random
@@ -61,12 +61,16 @@ fn main() -> u8 {
   quick.push(was_quick("Saving", edit since))
   returned = Survey.restore(text)
   quick.push(was_quick("Restoring", edit since))
+  for top_up in 1..=draws { mine.set_budget(start.budget() + top_up) }
+  quick.push(was_quick("Changing the budget", edit since))
   mine.take_in(start, returned)
   quick.push(was_quick("Taking in", edit since))
   answered = mine.draws().count(draw => draw.standing == :answered)
   charged = mine.lists().sum(list => list.charge)
   quick.push(was_quick("Listing", edit since))
 
-  is_right = answered == draws and charged == theirs.spent() and mine.save() == text
+  kept_budget = mine.budget() == start.budget() + draws
+  mine.set_budget(start.budget())
+  is_right = kept_budget and answered == draws and charged == theirs.spent() and mine.save() == text
   if is_right and not quick.has(false) and is_quick_with_one_member(start) { 0 } else { 1 }
 }

@@ -6,13 +6,14 @@ import ./helpers { answer, draw_in_order, numbered }
 type Club = chess | choir | judo
 type Pick = Int where 0 <= it < 6
 type Times = Int where 0 <= it <= 2
+type Amount = Int where -1 <= it <= 24
 
 table Directory | size: Size | cost: Int {
   a             | 4          | 3
   b             | 2          | 5
 }
 
-const budget = 17
+const first_budget = 17
 
 data Claimed { a: Times, b: Times }
 
@@ -26,9 +27,17 @@ type Step =
   | close(Pick, Bool)
   | settle(Club, Claimed)
   | reopen(Pick)
+  | fund(Amount)
+  | cut_to_bill
 
 // `calls` is in the order that they were made.
-data Notebook { drawn: List<Directory>, calls: List<Call>, said: List<(Club, Claimed)> }
+data Notebook {
+  budget: Int = first_budget,
+  drawn: List<Directory>,
+  calls: List<Call>,
+  said: List<(Club, Claimed)>,
+}
+
 data Call { id: Int, club: Club?, is_ineligible: Bool = false }
 
 fn Notebook.waiting(self) -> List<Int> {
@@ -167,7 +176,7 @@ fn apply(step: Step, edit survey: Survey, edit notebook: Notebook) {
       counts = if directory == :a { [1, 0] } else { [0, 1] }
       if notebook.drawn.count(other => other == directory) == directory.size {
         expect draw_in_order(edit survey, counts) fails :count_out_of_range(_, 0)
-      } else if notebook.bill() + directory.cost > budget {
+      } else if notebook.bill() + directory.cost > notebook.budget {
         expect draw_in_order(edit survey, counts) fails :over_budget(_, _)
       } else {
         _ = draw_in_order(edit survey, counts)
@@ -215,6 +224,22 @@ fn apply(step: Step, edit survey: Survey, edit notebook: Notebook) {
     } else {
       expect survey.reopen(id) fails :unknown_draw(_)
     }
+    :fund(amount) => fund(amount, edit survey, edit notebook)
+    :cut_to_bill => fund(notebook.bill(), edit survey, edit notebook)
+  }
+
+  expect survey.budget() == notebook.budget
+  expect survey.remaining() == notebook.budget - notebook.bill()
+}
+
+fn fund(amount: Int, edit survey: Survey, edit notebook: Notebook) {
+  if amount < 0 {
+    expect survey.set_budget(amount) fails :negative_amount(_)
+  } else if amount < notebook.budget and amount < notebook.bill() {
+    expect survey.set_budget(amount) fails :budget_too_small(_)
+  } else {
+    survey.set_budget(amount)
+    notebook.budget = amount
   }
 }
 
@@ -258,8 +283,9 @@ fn expect_totals(take survey: Survey, notebook: Notebook) {
   }
 }
 
-test "charges, conflicts and totals match a notebook" (steps: [Step; 30]) {
-  var survey = Survey.new(Directory.all.map(it => numbered(it.name, it.size, it.cost)), budget)
+test "charges, conflicts and totals match a notebook" (steps: [Step; 40]) {
+  var survey =
+    Survey.new(Directory.all.map(it => numbered(it.name, it.size, it.cost)), first_budget)
   var notebook = Notebook { drawn: [], calls: [], said: [] }
   for step in steps {
     var restored = Survey.restore(survey.save()), spare_notebook = copy notebook
@@ -363,9 +389,9 @@ type Interviewer = ann | bo
 data Exchange { interviewer: Interviewer, mine: FewSteps, theirs: FewSteps, next_start: NextStart }
 type NextStart = their_return | my_save | unchanged
 
-test "taking in work matches copying lines between notebooks" (exchanges: [Exchange; 12]) {
+test "taking in work matches copying lines between notebooks" (exchanges: [Exchange; 16]) {
   var mine = Fieldwork {
-    survey: Survey.new(Directory.all.map(it => numbered(it.name, it.size, it.cost)), budget),
+    survey: Survey.new(Directory.all.map(it => numbered(it.name, it.size, it.cost)), first_budget),
     notebook: Notebook { drawn: [], calls: [], said: [] },
   }
 
@@ -379,6 +405,7 @@ test "taking in work matches copying lines between notebooks" (exchanges: [Excha
     expect_take_in(edit mine, start, theirs.mailed())
 
     expect mine.survey.spent() == mine.notebook.bill()
+    expect mine.survey.budget() == mine.notebook.budget
     expect_conflicts(mine.survey, mine.notebook)
     expect_draws(mine.survey, mine.notebook)
     expect_totals(mine.survey, mine.notebook)
