@@ -112,6 +112,9 @@ pub type Survey {
   // Only taking back a refund can lead to a debt, or add to one.
   claim every method except [reopen] { @spent() - @budget <= max(0, old @spent() - old @budget) }
 
+  // `restore` asks this of a save, so it has to hold however the budget was cut.
+  claim covers_a_draw(@budget, @ledger.rows)
+
   // A call that's refused changes nothing.
   claim every method {
     if fails { identical(self, old self) }
@@ -196,7 +199,7 @@ pub fn Survey.spent(self) -> Int {
   @ledger.spent
 }
 
-// This is negative only if `reopen` has taken back a refund that was spent.
+// This is negative only if `reopen` has taken back a refund that was spent, or cut from the budget.
 pub fn Survey.remaining(self) -> Int {
   claim result + @ledger.spent == @budget
 
@@ -328,6 +331,11 @@ pub fn Survey.draw(edit self, counts: [Int], random_numbers: [F64]) -> List<Draw
       @times_drawn(other) == (old self).times_drawn(other) + if other < list { wanted } else { 0 }
     }
 
+    // The budget covers the whole round, and so any one draw in it.
+    prove count == 0 or @sources[list].cost <= @budget by {
+      one_draw_is_within_price(old @sources, counts, list)
+    }
+
     spec before_list = self
     for done in 0..count {
       invariant keeps_lists(old @sources, @sources)
@@ -350,11 +358,18 @@ pub fn Survey.draw(edit self, counts: [Int], random_numbers: [F64]) -> List<Draw
       spec added = Row { list, entry, cost: @sources[list].cost, status: :waiting }
       proof distinct_push(@ledger.rows, added, row => (row.list, row.entry))
       id = @ledger.add(list, entry, @sources[list].cost)
+      prove @ledger.rows[id].cost <= @budget
       draws.push(@draw_with_id(id))
     }
   }
 
   draws
+}
+
+proof fn one_draw_is_within_price(sources: [Source], counts: [Int], list: Int) {
+  require are_available(sources, counts), 0 <= list < counts.size
+
+  claim counts[list] == 0 or sources[list].cost <= price_of(sources, counts)
 }
 
 // Whether this draw was made, and its outcome hasn't been recorded.
