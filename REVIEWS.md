@@ -49,3 +49,47 @@ README.md or NOTES.md names each of these, but each could hurt a user. I ran the
 - **An interviewer's answer can be dropped without a word.** Draw 0 is declined as "chess" in the start. They get chess's answer at draw 2, while I reopen draw 0 to try again. `take_in` succeeds and leaves their answer out. Draw 2 still waits, and once their return is the next start, the answer never comes in.
 - **A cut below what's spent is refused,** though the ticket names only a negative amount. With 26 spent, a sponsor's cut to 20 can't be recorded. This is the open question in NOTES.md.
 - **A damaged budget is restored as a debt.** Change `"budget":26` to `"budget":6` in the save of README.md's example, just after its draw. It's restored with −20 remaining.
+
+## 2027-01-09, a second review, at 8c3c28c
+The code is the same as above, so those bugs and gaps still stand. I called the package from another project, and looked where that review didn't:
+- Tuning with 12 to 40 like lists, and with members that have several entries in a list. Neither had more than 12% more error than an even split.
+- Lists that aren't independent: nested, by district and topic, and 1,350 towns with random overlaps. A third of those had a pilot. That found bug 1.
+- `plan_from_findings` against `plan`, with uneven costs and pilots of 2 to 30. On independent lists it had at most 7% more error, and often far less. Where several lists were all but identical, it had up to about 2.5 times the error, which was still under 0.5% of the count.
+- Cautious intervals for each overlap and `only_in`, which held in at least 91% of surveys, and for the total after a pilot, which held in at least 93%.
+- Up to 1,000 lists and 300 measures, which found bug 2. A survey of 10 million members with a million answers was planned, saved, restored and estimated in 16 s.
+- Saves with a byte-order mark, a repeated member, NaN or half a surrogate pair, and a save used as a name inside another. Settling while an interviewer is out.
+
+I found no bug in money, drawing or saving either.
+
+### Bugs, worst first
+**1. When nearly every club is in exactly two lists, the tuned count is too high, with up to twice an even split's error.**
+
+That's what comes of having a directory for each district and one for each topic. No entry has closed, and everyone answers.
+
+*One survey.* Lists a, b and c have 460 entries each, and each pair of them shares 230 clubs. Draw 2 from each. The four from a and b are different clubs that are in both a and b, and the two from c are in a and c.
+- The right count is 690, which is half of the 1,380 entries. `:even` gives just that, on this sample and on every other.
+- `:best_for_count` gives **811 ± 0**, with a cautious error of 396.
+
+*Many surveys.* README.md gives an error ratio of at most 1.15 for three to eight lists of like coverage with 2 to 30 answers each. It says that the larger losses come when one list has nearly everyone, and no list here does. Rule 6 in NOTES.md allows only a little loss elsewhere. Each row is over 20,000 surveys, and the even split had no bias in any.
+
+| Town | Draws | Error ratio of the count | Too high, on average |
+|-|-|-|-|
+| The same a, b and c, each with 5 more clubs of its own | 2 from each | 2.14 | 6% |
+| | 5 from each | 1.45 | 2% |
+| | 30, 5, 5 | 1.78 | 1% |
+| 3 districts and 3 topics, with 75 clubs for each district and topic, and 4 more in each list alone | 2 from each | 2.11 | 6% |
+| | 3 from each | 1.70 | 3.5% |
+| | 5 from each | 1.26 | 1.5% |
+
+With 10 draws from each list, both towns are as promised. The cautious interval held the truth throughout.
+
+**2. With hundreds of lists and measures, every `estimate` takes minutes, even with `:even`.**
+
+There are 200,000 members and 500 lists, as with one for each parish. Each member is in one to three lists, picked at random. There are 200 measures, and every contact costs 1. Draw `plan(100_000)`, have everyone answer, and call `estimate(:even)` in an optimized build.
+- Seconds should do. No overlap has more than three lists, and the same number of answers from 8 lists takes 0.5 s. Saving, restoring and taking in this survey take about a second.
+- It took **162 s**, for 64,000 overlaps. With 50,000 answers, 300 lists and 200 measures took 59 s, and 1,000 lists and 50 measures took 54 s. README.md says to call `estimate` again for each figure that matters, and `:best_for` takes as long.
+
+### For the owner to decide
+README.md names both of these, but each could hurt a user. I ran both.
+- **With closed entries and refusals together, the count can be below the number of members that were identified.** Draw all of one list of 100. 20 entries are `:ineligible`, 40 answer, and 40 are `:declined` with different identities. So 80 members are known by name, but the count is **66.7**, with a cautious error of 3.9, whatever the weighting. With 50, 10 and 40, it's 16.7 where 50 are known. A member that declined counts as no answer, and so is taken to have closed as often as the entries that did answer.
+- **An interviewer's new answer that contradicts my settlement isn't flagged.** In the start, x has reported 24 people at draw 0. I settle it as 240. Meanwhile they reach x at draw 2, and it says 24 again. After `take_in` there's no conflict, and totals are given. Recording that same answer in my own copy is a conflict, and blocks totals, as NOTES.md says of a report that differs from a settlement. Their report is left out because the start has an equal one, though it came from a new contact.
