@@ -1,8 +1,9 @@
 // Members that won't answer, but whose identity is known.
-import multiframe { Outcome, Report, Survey, Weighting }
+import multiframe { Estimate, Outcome, Report, Survey, Weighting }
 import ./helpers {
   answer, chess_club, draw_in_order, is_near, numbered, readme_example, town_chess,
 }
+import ./towns { close_every, repeat_survey, town_by_chance }
 
 const both: List<Text> = ["council", "library"]
 
@@ -121,4 +122,71 @@ test "in plans and totals, a refusal counts as its member's report, or else as n
   for weighting in [Weighting.even, :by_sampling_rate, :best_for_count, :best_for("people")] {
     expect survey.estimate(weighting) == plain.estimate(weighting)
   }
+}
+
+// A list of `size` entries, whose first ones were drawn and had these outcomes.
+fn one_list(size: Size, outcomes: [Outcome]) -> Survey {
+  var survey = Survey.new([numbered("a", size, 1)], size, ["people"])
+  for draw in draw_in_order(edit survey, [outcomes.size]) {
+    survey.record(draw.id, outcomes[draw.id])
+  }
+
+  survey
+}
+
+test "a list that was drawn whole has every member that answered or declined" {
+  (closed, answered, cautious) = each((20, 40, 0.7087), (50, 10, 0.8858))
+  survey = one_list(100, List.filled_by(100, at => {
+    if at < closed { return Outcome.ineligible }
+    if at < closed + answered { answer("club {at}", ["a"], [10.0]) } else { :declined("club {at}") }
+  }))
+
+  clubs = F64(100 - closed)
+  for weighting in [Weighting.even, :by_sampling_rate, :best_for_count, :best_for("people")] {
+    total = survey.estimate(weighting).total
+    expect total.members == Estimate { value: clubs, standard_error: 0.0 }
+    expect total.measures["people"] == Estimate { value: 10.0 * clubs, standard_error: 0.0 }
+    expect total.seen == answered
+    expect total.cautious_count_error is some(error) and (error - cautious).abs() < 5e-5
+  }
+}
+
+// Of five draws, one has closed, one has no answer and one declines. These are the other two.
+fn five_of_ten(small: Outcome, large: Outcome) -> Survey {
+  one_list(10, [:ineligible, :no_answer, :declined("judo"), small, large])
+}
+
+test "a member that declined is like those that answered, and not like a closed entry" {
+  survey = five_of_ten(answer("chess", ["a"], [10.0]), answer("choir", ["a"], [30.0]))
+  total = survey.estimate(:even).total
+  expect total.members.value == 7.5 and total.measures["people"].value == 150.0
+  expect total.members.standard_error is some(error) and is_near(error * error, 3.75)
+  expect total.cautious_count_error is some(error) and (error - 2.9892).abs() < 5e-5
+}
+
+test "there's no standard error if one answer stands for members that declined" {
+  total = five_of_ten(answer("chess", ["a"], [10.0]), :declined("choir")).estimate(:even).total
+  expect total.members == Estimate { value: 7.5, standard_error: none }
+  expect total.measures["people"] == Estimate { value: 75.0, standard_error: none }
+  expect total.cautious_count_error is none
+}
+
+test "a list whose members have all declined has no answer, even if an entry has closed" {
+  survey = five_of_ten(:declined("chess"), :declined("choir"))
+  expect survey.estimate(:even) fails :no_answers("a")
+  expect survey.plan_from_findings(5) fails :no_answers("a")
+  expect survey.plan(0) fails :amount_too_small(1)
+}
+
+test "where a fifth of the clubs have closed and half decline, the count is right on average" {
+  set_time_limit(120s)
+
+  clubs = close_every(5, town_by_chance([0.5, 0.5, 0.5], each(1, 2)))
+  truth = F64(clubs.count(club => club.people is not none))
+  totals = repeat_survey(clubs, [150, 150, 150], [:even], 1000, declining: 0.5)[0]
+  expect (totals.sum(total => total.members.value) / 1000.0 / truth - 1.0).abs() < 0.01
+  expect 900 <= totals.count(total => {
+    total.cautious_count_error is some(error)
+      and (total.members.value - truth).abs() <= 1.96 * error
+  })
 }

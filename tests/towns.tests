@@ -24,6 +24,14 @@ pub fn town_by_chance(chances: [F64], seed: u64) -> List<Club> {
   clubs
 }
 
+pub fn close_every(nth: Int, clubs: [Club]) -> List<Club> {
+  List.filled_by(clubs.size, at => if at % nth == 0 {
+    Club { ..clubs[at], people: none }
+  } else {
+    clubs[at]
+  })
+}
+
 // Each list is named by a letter, and each entry starts with its club's position.
 pub fn new_survey(clubs: [Club], letters: Str, budget: Int) -> Survey {
   lists = letters.char_list().map(letter => {
@@ -38,25 +46,42 @@ pub fn new_survey(clubs: [Club], letters: Str, budget: Int) -> Survey {
   Survey.new(lists, budget, ["people"])
 }
 
-// Draws, and has every club answer truthfully.
-pub fn run_round(edit survey: Survey, clubs: [Club], counts: [Int], random_numbers: [F64]) {
+// Draws, and has every club answer truthfully, but for the open ones that `decline`.
+pub fn run_round(
+  edit survey: Survey,
+  clubs: [Club],
+  counts: [Int],
+  random_numbers: [F64],
+  decline: [Int] = [],
+) {
   for draw in survey.draw(counts, random_numbers) {
-    survey.record(draw.id, truthful_outcome(clubs, club_at(draw)))
+    at = club_at(draw)
+    declines = clubs[at].people is not none and decline.has(at)
+    survey.record(
+      draw.id,
+      if declines { :declined("club {at}") } else { truthful_outcome(clubs, at) },
+    )
   }
 }
 
 // Surveys one town again and again. For each weighting, returns every survey's totals.
+// `declining` is the chance that a club declines at all of its draws in a survey.
 pub fn repeat_survey(
   clubs: [Club],
   plan: [Int],
   weightings: [Weighting],
   repeats: Int,
+  declining: F64 = 0.0,
 ) -> List<List<Totals>> {
   fresh = new_survey(clubs, "abcdefgh".first_bytes(plan.size), plan.sum())
   var rng = random.new(2), totals = weightings.map(_ => List<Totals>())
   for _ in 0..repeats {
-    var survey = copy fresh
-    run_round(edit survey, clubs, plan, List.filled_by(plan.sum(), _ => rng.float()))
+    var survey = copy fresh, decline = List<Int>()
+    if declining > 0.0 {
+      decline = List.filled_by(clubs.size, at => at).filter(_ => rng.chance(declining))
+    }
+
+    run_round(edit survey, clubs, plan, List.filled_by(plan.sum(), _ => rng.float()), decline)
     for at, weighting in weightings { totals[at].push(survey.estimate(weighting).total) }
   }
 
