@@ -233,7 +233,7 @@ pub fn Survey.plan(self, amount: Int) -> List<Int> fails Problem {
   // The money is never all spent on some lists while another, which totals need, has no draw.
   claim if succeeds {
     every list, source in @sources {
-      source.urn.left() == 0 or @sample_size(list) + result[list] >= 1
+      source.urn.left() == 0 or @has_or_awaits_answer(list) or result[list] >= 1
     }
   }
 
@@ -379,12 +379,23 @@ spec fn Survey.awaits(self, draw: Draw) -> Bool {
 }
 
 spec fn Survey.has_first_draws_in_hand(self) -> Bool {
-  every list, source in @sources { source.urn.left() == 0 or @sample_size(list) >= 1 }
+  every list, source in @sources { source.urn.left() == 0 or @has_or_awaits_answer(list) }
 }
 
-// The draws that have answered or still may.
-spec fn Survey.sample_size(self, list: Int) -> Int {
-  @ledger.rows.count(row => row.list == list and not row.is_silent(@profiles))
+spec fn Survey.has_or_awaits_answer(self, list: Int) -> Bool {
+  @has_answer(list) or @ledger.rows.any(row => row.list == list and row.status is :waiting)
+}
+
+// Once a draw has led to a member, only a member's report will do, since a closed entry says
+// nothing of what members are like.
+spec fn Survey.has_answer(self, list: Int) -> Bool {
+  if @ledger.rows.any(row => row.list == list and row.member() is not none) {
+    @ledger.rows.any(
+      row => row.list == list and row.member() is some(member) and @profiles.has(member)
+    )
+  } else {
+    @ledger.rows.any(row => row.list == list and row.status is :ineligible)
+  }
 }
 
 spec fn Survey.times_drawn(self, list: Int) -> Int { @ledger.rows.count(row => row.list == list) }
@@ -560,10 +571,7 @@ pub fn Survey.reopen(edit self, id: Int) fails Problem {
 spec fn Survey.is_finished(self) -> Bool {
   @ledger.rows.all(row => row.status is not :waiting)
     and @is_consistent()
-    and every list, source in @sources {
-      source.urn.entries.is_empty()
-        or @ledger.rows.any(row => row.list == list and not row.is_silent(@profiles))
-    }
+    and every list, source in @sources { source.urn.entries.is_empty() or @has_answer(list) }
 }
 
 // Combines the findings. Every draw has to be recorded first, and every conflict settled.

@@ -1,5 +1,5 @@
 // Members that won't answer, but whose identity is known.
-import multiframe { Estimate, Outcome, Report, Survey, Weighting }
+import multiframe { Estimate, Outcome, Report, Standing, Survey, Weighting }
 import ./helpers {
   answer, chess_club, draw_in_order, is_near, numbered, readme_example, town_chess,
 }
@@ -189,4 +189,26 @@ test "where a fifth of the clubs have closed and half decline, the count is righ
     total.cautious_count_error is some(error)
       and (total.members.value - truth).abs() <= 1.96 * error
   })
+}
+
+test "a list's count is never below the members known by name, nor above the entries not closed" (
+  standings: [Standing],
+  undrawn: u8,
+) {
+  outcomes = List.filled_by(standings.size, at => match standings[at] {
+    :answered => answer("club {at}", ["a"], [1.0])
+    :declined => :declined("club {at}")
+    :ineligible => :ineligible
+    :no_answer | :waiting => :no_answer
+  })
+
+  size = standings.size + undrawn
+  findings = one_list(size, outcomes).estimate(:even) catch :no_answers(_) {
+    expect not standings.has(:answered)
+    return
+  }
+
+  known = standings.count(standing => standing is :answered | :declined)
+  closed = standings.count(standing => standing is :ineligible)
+  expect F64(known) - 1e-9 <= findings.total.members.value <= F64(size - closed) + 1e-9
 }

@@ -9,8 +9,8 @@ const names: List<Text> = ["a", "b", "c"]
 type Times = Int where 0 <= it <= 2
 data Listing { entries: [Times; 3], people: i8? }
 
-// One answer, with the club's position.
-data Answer { list: Text, at: Size, club: Club }
+// One draw that found a club open or closed, with the club's position.
+data Answer { list: Text, at: Size, club: Club, has_declined: Bool = false }
 
 // The lists that have a club, each named once.
 fn domain_of(club: Club) -> List<Text> { names.filter(name => club.lists.contains(name)) }
@@ -22,17 +22,24 @@ fn reported_share(findings: Findings, domain: [Text], list: Text) -> F64 {
   F64(overlap.shares[domain.find(list) else panic("a club is in the list that led to it")])
 }
 
-// The textbook estimate from independent simple random samples, as (total, variance).
+// The textbook estimate from independent samples, as (total, variance). Each is a double sample:
+// the draws tell open from closed, and the answers are a sample of the open. The variance is Rao's.
 fn by_hand(clubs: [Club], answers: [Answer], worth: fn(Answer) -> F64) -> (F64, F64) {
   var total = 0.0, variance = 0.0
   for name in names {
-    terms = answers.filter(each => each.list == name).map(each => worth(each))
+    own = answers.filter(each => each.list == name)
+    open = own.filter(each => each.club.people is not none)
+    terms = open.filter(each => not each.has_declined).map(each => worth(each))
+    if open.is_empty() { continue }
+
     size = F64(clubs.sum(club => club.lists.count(name)))
-    n = F64(terms.size)
-    mean = terms.sum() / n
-    total += size * mean
-    variance += size * size * (1.0 - n / size) * terms.sum(term => (term - mean).powi(2))
-      / (n - 1.0) / n
+    (n, m, a) = (F64(own.size), F64(open.size), F64(terms.size))
+    mean = terms.sum() / a
+    spread = if a == 1.0 { 0.0 } else { terms.sum(term => (term - mean).powi(2)) / (a - 1.0) }
+    within = ((m - 1.0) / (n - 1.0) - (a - 1.0) / (size - 1.0)) * m / n * spread / a
+    between = m / n * (1.0 - m / n) * mean * mean
+    total += size * m / n * mean
+    variance += size * (size - 1.0) * within + size * (size - n) / (n - 1.0) * between
   }
 
   (total, variance)
@@ -41,7 +48,9 @@ fn by_hand(clubs: [Club], answers: [Answer], worth: fn(Answer) -> F64) -> (F64, 
 // What the cautious error adds to a count's variance, for the answers that the samples missed.
 fn allowance(domain: [Text], findings: Findings, clubs: [Club], answers: [Answer]) -> F64 {
   names.filter(name => domain.is_empty() or domain.has(name)).sum(name => {
-    counts = answers.filter(each => each.list == name).map(each => weight(each, domain, findings))
+    counts = answers
+      .filter(each => each.list == name and not each.has_declined)
+      .map(each => weight(each, domain, findings))
     size = F64(clubs.sum(club => club.lists.count(name)))
     n = F64(counts.size)
     m = counts.sum() / n
@@ -76,7 +85,9 @@ fn expect_totals(
 }
 
 fn is_counted(each: Answer, domain: [Text]) -> Bool {
-  each.club.people is not none and (domain.is_empty() or domain_of(each.club) == domain)
+  each.club.people is not none
+    and not each.has_declined
+    and (domain.is_empty() or domain_of(each.club) == domain)
 }
 
 fn weight(each: Answer, domain: [Text], findings: Findings) -> F64 {
@@ -91,6 +102,7 @@ test "every figure follows from the answers and the shares that were reported" (
   picks: [Pick; 72],
   efforts: [Pick; 3],
   is_silent: [Bool; 72],
+  reluctant: [Pick],
 ) {
   // Four more clubs make sure that each list can give two answers.
   clubs = listings[..].map(it => Club {
@@ -104,14 +116,26 @@ test "every figure follows from the answers and the shares that were reported" (
   )
   var survey = new_survey(clubs, "abc", counts.sum()), answers = List<Answer>()
   for draw in survey.draw(counts, picks[..].map(pick => F64(pick) / 16.0)) {
-    if is_silent[draw.id] and answers.count(each => each.list == draw.list) >= 2 {
+    earlier = answers.filter(each => each.list == draw.list)
+    if is_silent[draw.id] and earlier.size >= 2 {
       survey.record(draw.id, :no_answer)
-    } else {
-      at = club_at(draw)
-      survey.record(draw.id, truthful_outcome(clubs, at))
-      answers.push(Answer { list: draw.list, at, club: clubs[at] })
+      continue
     }
+
+    at = club_at(draw)
+    has_declined = reluctant.has(at)
+      and clubs[at].people is not none
+      and earlier.count(each => each.club.people is not none) >= 2
+    survey.record(
+      draw.id,
+      if has_declined { :declined("club {at}") } else { truthful_outcome(clubs, at) },
+    )
+    answers.push(Answer { list: draw.list, at, club: clubs[at], has_declined })
   }
+
+  // A club that reported at any draw has answered at all of them.
+  heard_from = answers.filter(each => not each.has_declined).map(each => each.at)
+  for edit each in answers { each.has_declined = not heard_from.has(each.at) }
 
   for weighting in [Weighting.even, :by_sampling_rate, :best_for_count, :best_for("people")] {
     findings = survey.estimate(weighting)

@@ -52,6 +52,14 @@ fn Notebook.answers(self) -> List<Call> {
   @calls.filter(call => call.is_ineligible or (call.club is some(club) and @has_heard_from(club)))
 }
 
+// Closed entries can't speak for a directory in which some club is known to be open.
+fn Notebook.lacks_answer(self, directory: Directory) -> Bool {
+  own = @calls.filter(call => @drawn[call.id] == directory)
+  clubs = own.filter_map(call => call.club)
+  if clubs.is_empty() { return own.all(call => not call.is_ineligible) }
+  clubs.all(club => not @has_heard_from(club))
+}
+
 // One contact for each club, and one for each draw that isn't known to be a club.
 fn Notebook.bill(self) -> Int {
   var total = 0
@@ -258,7 +266,7 @@ fn expect_totals(take survey: Survey, notebook: Notebook) {
   for weighting in [Weighting.even, :by_sampling_rate, :best_for_count] {
     if not notebook.could_be_true() {
       expect survey.estimate(weighting) fails :unsettled(_)
-    } else if Directory.all.any(it => answers.all(call => notebook.drawn[call.id] != it)) {
+    } else if Directory.all.any(it => notebook.lacks_answer(it)) {
       expect survey.estimate(weighting) fails :no_answers(_)
     } else {
       findings = survey.estimate(weighting)

@@ -1,6 +1,6 @@
 // Nobody is counted double, or left out: on average, and in a census, the estimates are the truth.
-import multiframe { Estimate, Findings, Totals, Weighting }
-import ./helpers { is_near }
+import multiframe { Estimate, Findings, Survey, Totals, Weighting }
+import ./helpers { answer, draw_in_order, is_near, numbered }
 import ./towns { Club, new_survey, run_round }
 
 // The lists a, b and c have 5, 4 and 3 entries.
@@ -98,4 +98,68 @@ test "a census counts every listed club once, whatever the weighting" (listings:
     expect is_near(total.members.value, F64(sizes.size)) and total.members.standard_error == 0.0
     expect is_near(total.measures["people"].value, sizes.sum())
   }
+}
+
+// Every way to choose this many of the items.
+fn choices(items: [Int], count: Int) -> List<List<Int>> {
+  if count == 0 { return [[]] }
+  var all = List<List<Int>>()
+  for at, item in items {
+    for earlier in choices(items[..at], count - 1) { all.push(earlier + [item][..]) }
+  }
+
+  all
+}
+
+// An entry of the list a. Its club may be in b too.
+data Entry { people: i8?, is_shared: Bool }
+
+// What only a adds, if these of its entries are drawn, and of those that are open, these answer.
+fn only_in_a(entries: [Entry], drawn: [Int], answering: [Int]) -> Totals {
+  var survey = Survey.new([numbered("a", entries.size, 1), numbered("b", 20, 1)], 20, ["people"])
+  _ = draw_in_order(edit survey, [drawn.size, 2])
+  for id, at in drawn {
+    lists: List<Text> = if entries[at].is_shared { ["a", "b"] } else { ["a"] }
+    survey.record(id, match entries[at].people {
+      none => :ineligible
+      some(people) if answering.has(at) => answer("club {at}", lists, [F64(people)])
+      some(_) => :declined("club {at}")
+    })
+  }
+
+  for draw in survey.waiting() { survey.record(draw.id, answer(draw.entry, ["b"], [1.0])) }
+  survey.estimate(:even).only_in["a"]
+}
+
+type Draws = Int where 2 <= it <= 6
+
+// Samples have more or fewer ways to decline, so each one's ways are averaged first.
+test "whoever is drawn and whoever declines, an estimate and its variance average out to the truth" (
+  entries: [Entry; 6],
+  draws: Draws,
+  most_answers: Draws,
+) {
+  by_sample = choices([0, 1, 2, 3, 4, 5], draws).map(drawn => {
+    open = drawn.filter(at => entries[at].people is not none)
+    choices(open, min(most_answers, open.size))
+      .map(answering => only_in_a(entries, drawn, answering))
+  })
+
+  own = entries.filter(entry => not entry.is_shared).filter_map(entry => entry.people)
+  expect_unbiased_by_sample(by_sample, totals => totals.members, F64(own.size))
+  expect_unbiased_by_sample(by_sample, totals => totals.measures["people"], own.sum(it => F64(it)))
+}
+
+fn expect_unbiased_by_sample(by_sample: [List<Totals>], pick: fn(Totals) -> Estimate, truth: F64) {
+  var value = 0.0, actual = 0.0, reported = 0.0
+  for ways in by_sample {
+    chance = 1.0 / F64(by_sample.size * ways.size)
+    for estimate in ways.map(totals => pick(totals)) {
+      value += chance * estimate.value
+      actual += chance * (estimate.value - truth).powi(2)
+      reported += chance * (estimate.standard_error else panic("two answered")).powi(2)
+    }
+  }
+
+  expect is_near(value, truth) and is_near(reported, actual)
 }
