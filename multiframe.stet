@@ -268,15 +268,22 @@ fn Survey.divide(self, amount: Int, variances: [F64]) -> List<Int> fails Problem
   claim if @has_first_draws_in_hand() { succeeds == (0 <= amount <= @remaining()) }
 
   @check_affordable(money(amount))
-  strata = List.filled_by(@sources.size, list => Stratum {
-    size: @sources[list].urn.entries.size,
-    taken: @ledger.rows.count(
-      row => row.list == list and (row.status is :waiting or row.is_answered(@profiles))
-    ),
-    left: @sources[list].urn.left(),
-    cost: @sources[list].cost,
-    variance: variances[list],
-  })
+  var strata = List<Stratum>()
+  for list, source in @sources {
+    invariant strata.size == list and every at, stratum in strata {
+      stratum.left == @sources[at].urn.left()
+        and stratum.cost == @sources[at].cost
+        and (stratum.taken > 0) == @has_or_awaits_answer(at)
+    }
+
+    strata.push(Stratum {
+      size: source.urn.entries.size,
+      taken: @sample_of(list).usable_answers() + @count_standing(list, :waiting),
+      left: source.urn.left(),
+      cost: source.cost,
+      variance: variances[list],
+    })
+  }
 
   needed = least_amount(strata)
   if amount < needed { fail :amount_too_small(needed) }
@@ -632,14 +639,25 @@ fn Survey.finished_sample(self) -> Sample fails Problem {
 
   var lists = List<ListSample>()
   for list, source in @sources {
-    size = source.urn.entries.size
-    answered = @ledger.rows.count(row => row.list == list and row.is_answered(@profiles))
-    if answered == 0 and size > 0 { fail :no_answers(source.name) }
-    ineligible = @ledger.rows.count(row => row.list == list and row.status is :ineligible)
-    lists.push(ListSample { size, answered, ineligible })
+    sample = @sample_of(list)
+    if sample.usable_answers() == 0 and sample.size > 0 { fail :no_answers(source.name) }
+    lists.push(sample)
   }
 
   Sample { lists, domains: group_by_domain(@ledger.rows, @profiles) }
+}
+
+fn Survey.sample_of(self, list: Size) -> ListSample {
+  claim result.size == @sources[list].urn.entries.size
+  claim (result.usable_answers() > 0) == @has_answer(list)
+
+  ineligible = @count_standing(list, :ineligible)
+  ListSample {
+    size: @sources[list].urn.entries.size,
+    answered: @count_standing(list, :answered) + ineligible,
+    ineligible,
+    declined: @count_standing(list, :declined),
+  }
 }
 
 fn Survey.names_of(self, lists: [Size]) -> List<Text> { lists.map(list => @sources[list].name) }

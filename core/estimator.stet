@@ -96,17 +96,42 @@ fn expand(lists: [ListSample], terms: [List<F64>]) -> Estimate {
 // it's from outside these domains.
 fn list_error(list: ListSample, terms: [F64]) -> F64? {
   if list.is_census() { return 0.0 }
-  if list.answered < 2 { return none }
+  if not list.has_standard_error() { return none }
 
   // Terms are measured against the largest, so that their squares neither overflow nor vanish.
   var unit = 0.0
   for term in terms { unit = max(unit, term.abs()) }
   if unit == 0.0 { return 0.0 }
 
-  mean = math.sum_of(terms, term => term / unit) / F64(list.answered)
-  zeros = F64(list.answered - terms.size)
+  // Unless some entries have closed and some members declined, the answers are a simple random
+  // sample of the entries.
+  is_simple = list.ineligible == 0 or list.declined == 0
+  answers = if is_simple { list.answered } else { list.reported() }
+  mean = math.sum_of(terms, term => term / unit) / F64(answers)
+  zeros = F64(answers - terms.size)
   squares = math.sum_of(terms, term => (term / unit - mean).powi(2)) + zeros * mean.powi(2)
-  unit * (list.variance_factor() * squares / F64(list.answered - 1)).sqrt()
+  variance = if is_simple {
+    list.variance_factor(answers) * squares / F64(answers - 1)
+  } else {
+    two_phase_variance(list, mean, squares / F64(answers - 1))
+  }
+
+  unit * variance.sqrt()
+}
+
+// The screened draws are a sample of the entries, and the reports, whose terms have this mean and
+// variance, are a sample of the draws that led to members. Each of those adds its own variance.
+fn two_phase_variance(list: ListSample, mean: F64, variance: F64) -> F64 {
+  screened = F64(list.screened())
+  open = F64(list.reported() + list.declined)
+
+  // These would be the screened draws' squared deviations, on average, had nobody declined. The
+  // square of the reports' mean is too high by that mean's own variance.
+  squared_mean = mean.powi(2) - variance * F64(list.declined) / (F64(list.reported()) * open)
+  squares = (open - 1.0) * variance + open * F64(list.ineligible) / screened * squared_mean
+
+  list.variance_factor(list.screened()) * squares / (screened - 1.0)
+    + list.declining_factor() * variance
 }
 
 // Widens the `usual` standard error of these domains' count, to allow for one unlike answer that
@@ -125,7 +150,7 @@ pub fn cautious_error(
     if list.is_census() { continue }
     mean = math.sum(terms[at]) / F64(list.answered)
     farthest = max(mean, most[at] - mean)
-    allowance += list.variance_factor() * farthest.powi(2) / F64(list.answered - 1)
+    allowance += list.variance_factor(list.answered) * farthest.powi(2) / F64(list.answered - 1)
   }
 
   (usual * usual + allowance).sqrt()

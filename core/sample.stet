@@ -6,8 +6,9 @@ import ./profiles { Profile, Profiles }
 
 pub data Sample { lists: List<ListSample>, domains: List<Domain> }
 
-// `answered` includes the entries that were found to be ineligible.
-pub data ListSample { size: Size, answered: Size, ineligible: Size = 0 }
+// `answered` includes the entries that were found to be ineligible, and leaves out the `declined`,
+// whose members exist but have no report.
+pub data ListSample { size: Size, answered: Size, ineligible: Size = 0, declined: Size = 0 }
 
 // `reached[i]` has a profile for each draw from `lists[i]`. `seen` counts each member only once.
 pub data Domain { lists: List<Size>, reached: List<List<Profile>>, seen: Size }
@@ -25,13 +26,44 @@ pub fn Figure.value_in(self, profile: Profile) -> F64 {
 // Whether every entry has answered, so that the list has no sampling error.
 pub fn ListSample.is_census(self) -> Bool { @answered == @size }
 
-// How many entries each answer stands for.
-pub fn ListSample.expansion(self) -> F64 {
-  if @is_census() { 1.0 } else { F64(@size) / F64(@answered) }
+// The draws that showed whether their entry is a member's.
+pub fn ListSample.screened(self) -> Int { @answered + @declined }
+
+// The draws that led to a member with a report.
+pub fn ListSample.reported(self) -> Int { @answered - @ineligible }
+
+// Closed entries can't stand in for members that declined, so they only count beside a report.
+pub fn ListSample.usable_answers(self) -> Size {
+  if @declined > 0 and @reported() == 0 { 0 } else { @answered }
 }
 
-// The variance of the list's estimated total, for each unit of variance among its entries.
-pub fn ListSample.variance_factor(self) -> F64 { F64(@size - @answered) * @expansion() }
+// A list with one answer to stand for several entries can't show how much they vary.
+pub fn ListSample.has_standard_error(self) -> Bool {
+  @is_census() or (if @declined > 0 { @reported() } else { @answered }) >= 2
+}
+
+// How many entries each of this many draws stands for, if they're a simple random sample.
+pub fn ListSample.entries_per(self, draws: Int) -> F64 {
+  if draws == @size { 1.0 } else { F64(@size) / F64(draws) }
+}
+
+// How many entries each report stands for, including its part of the members that declined.
+pub fn ListSample.expansion(self) -> F64 {
+  if @declined == 0 { return @entries_per(@answered) }
+  F64(@size) * F64(@reported() + @declined) / (F64(@screened()) * F64(@reported()))
+}
+
+// The variance of a total from a simple random sample of this many draws, for each unit of variance
+// among the list's entries.
+pub fn ListSample.variance_factor(self, draws: Int) -> F64 {
+  F64(@size - draws) * @entries_per(draws)
+}
+
+// What it adds to a total's variance that some members declined, for each unit of variance among
+// the entries that haven't closed.
+pub fn ListSample.declining_factor(self) -> F64 {
+  if @declined == 0 { 0.0 } else { @entries_per(@screened()) * @expansion() * F64(@declined) }
+}
 
 // Returns the domains that were seen, those with the fewest lists first. The reports must have no
 // conflicts.

@@ -39,8 +39,15 @@ pub type VarianceModel { lists: List<ListModel>, domains: List<DomainModel> }
 
 // `total` is the part of the figure that the current shares give to the list. `entries` is
 // estimated like the domains are, although the true number is known, so that no variance comes out
-// negative.
-data ListModel { variance_factor: F64, entries: F64, total: F64 = 0.0, imagined_squares: F64 = 0.0 }
+// negative. `open` is those of them that haven't closed.
+data ListModel {
+  variance_factor: F64,
+  declining_factor: F64,
+  entries: F64,
+  open: F64 = 0.0,
+  total: F64 = 0.0,
+  imagined_squares: F64 = 0.0,
+}
 
 // `missable` is how many undrawn entries there are for each answer, in its best sampled list.
 data DomainModel { total: F64, parts: List<Part>, shares: Shares, missable: F64 }
@@ -78,8 +85,9 @@ fn VarianceModel.fit_with(sample: Sample, figure: Figure, unseen: Unseen) -> Var
 // Starts with shares that go by sampling rate.
 fn VarianceModel.new(sample: Sample, figure: Figure) -> VarianceModel {
   var lists = sample.lists.map(list => ListModel {
-    variance_factor: list.variance_factor(),
-    entries: F64(list.ineligible) * list.expansion(),
+    variance_factor: list.variance_factor(list.screened()),
+    declining_factor: list.declining_factor(),
+    entries: F64(list.ineligible) * list.entries_per(list.screened()),
   })
 
   var domains = List<DomainModel>()
@@ -88,6 +96,7 @@ fn VarianceModel.new(sample: Sample, figure: Figure) -> VarianceModel {
     domain = pool(sample, sample.domains[at], shares, figure, unit)
     for slot, part in domain.parts {
       lists[part.list].entries += part.entries
+      lists[part.list].open += part.entries
       lists[part.list].total += F64(shares.parts[slot]) * domain.total
     }
 
@@ -151,6 +160,7 @@ fn VarianceModel.smooth(edit self, samples: [ListSample], unseen: Unseen) {
     examples = if owned[at].entries > 0.0 { owned[at] } else { listed[at] }
     if examples.entries > 0.0 {
       eligible = imagined * listed[at].entries / list.entries
+      list.open += eligible
       list.total += share * eligible * examples.total / examples.entries
       list.imagined_squares = share.powi(2) * eligible * examples.squares / examples.entries
     }
@@ -198,7 +208,9 @@ pub fn VarianceModel.shares(self) -> List<Shares> { @domains.map(domain => domai
 // two lists of one overlap would lower it.
 fn VarianceModel.minimize(edit self) {
   var start = 0.0
-  for at, variance in @entry_variances() { start += @lists[at].variance_factor * variance }
+  for at, variance in @entry_variances() {
+    start += (@lists[at].variance_factor + @lists[at].declining_factor) * variance
+  }
 
   for _ in 0..most_passes {
     var saved = 0.0
@@ -255,8 +267,19 @@ fn DomainModel.transfer(edit self, from: Size, to: Size, edit lists: [ListModel]
 fn DomainModel.response(self, slot: Size, lists: [ListModel]) -> (F64, F64) {
   part = @parts[slot]
   list = lists[part.list]
-  scale = list.variance_factor / list.entries
-  slope = 2.0 * (F64(@shares.parts[slot]) * part.squares - @total * list.total / list.entries)
-  curvature = part.squares - @total.powi(2) / list.entries
-  (scale * slope, scale * curvature)
+  (of_squares, of_total) = list.coefficients()
+  slope =
+    2.0 * (of_squares * F64(@shares.parts[slot]) * part.squares - of_total * @total * list.total)
+  (slope, of_squares * part.squares - of_total * @total.powi(2))
+}
+
+// The list adds a × squares − b × total² to the variance, where `squares` sums the squares of its
+// entries' weighted values. This returns a and b. Drawing varies among all of its entries, and
+// declining among the open ones.
+fn ListModel.coefficients(self) -> (F64, F64) {
+  drawing = @variance_factor / @entries
+  if @declining_factor == 0.0 or @open == 0.0 { return (drawing, drawing / @entries) }
+
+  declining = @declining_factor / @open
+  (drawing + declining, drawing / @entries + declining / @open)
 }
