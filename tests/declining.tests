@@ -1,5 +1,5 @@
 // Members that won't answer, but whose identity is known.
-import multiframe { Estimate, Outcome, Report, Standing, Survey, Weighting }
+import multiframe { Conflict, Estimate, Outcome, Report, Standing, Survey, Weighting }
 import ./helpers {
   answer, chess_club, draw_in_order, is_near, numbered, readme_example, town_chess,
 }
@@ -211,4 +211,44 @@ test "a list's count is never below the members known by name, nor above the ent
   known = standings.count(standing => standing is :answered | :declined)
   closed = standings.count(standing => standing is :ineligible)
   expect F64(known) - 1e-9 <= findings.total.members.value <= F64(size - closed) + 1e-9
+}
+
+const x_in_b: Conflict = :too_many_claims("b", ["x"])
+
+// Both of b's entries are drawn, as y and as z, which declines. Then x says that it's in b too.
+fn crowded() -> Survey {
+  var survey = Survey.new([numbered("a", 2, 1), numbered("b", 2, 1)], 3)
+  _ = draw_in_order(edit survey, [0, 2]) + draw_in_order(edit survey, [1, 0])
+  survey.record(0, answer("y", ["b"]))
+  survey.record(1, :declined("z"))
+  survey.record(2, answer("x", ["a", "b"]))
+  survey
+}
+
+// An earlier release saved that survey like this, and saw no conflict in it.
+const crowded_save = `{"version":1,"budget":3,"measures":[],"lists":[`
+  + `{"name":"a","entries":["a0","a1"],"cost":1},{"name":"b","entries":["b0","b1"],"cost":1}],`
+  + `"draws":[{"list":1,"entry":"b0","status":{"contact":"y"}},`
+  + `{"list":1,"entry":"b1","status":{"contact":"z"}},`
+  + `{"list":0,"entry":"a0","status":{"contact":"x"}}],`
+  + `"reports":{"y":[{"lists":[1],"values":[]}],"x":[{"lists":[0,1],"values":[]}]}}`
+
+test "a member can't claim the entry of one that declined" {
+  expect crowded().save() == crowded_save
+  for survey in [crowded(), Survey.restore(crowded_save)] {
+    expect survey.conflicts() == [x_in_b]
+    expect survey.estimate(:even) fails :unsettled([x_in_b])
+  }
+}
+
+test "a claim on a declined entry is cleared by settling it, or by correcting that draw" {
+  var settled = crowded()
+  settled.settle(Report { member: "x", lists: ["a"] })
+  expect settled.estimate(:even).total.members.value == 4.0
+
+  (outcome, clubs) = each((Outcome.no_answer, 3.0), (:same_as("x"), 2.5))
+  var corrected = crowded()
+  corrected.reopen(1)
+  corrected.record(1, outcome)
+  expect corrected.estimate(:even).total.members.value == clubs
 }
