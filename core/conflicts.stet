@@ -109,11 +109,9 @@ spec fn owns_its_draws(member: Text, versions: [Profile], list: Int, rows: [Row]
 }
 
 // Whether the list's unidentified entries are enough for those that members claim, beyond the ones
-// that led to them.
+// that led to them. A drawn entry is only free while nothing is known of whose it is.
 pub spec fn has_room(list: Int, size: Int, rows: [Row], profiles: Profiles) -> Bool {
-  identified = rows.count(
-    row => row.list == list and row.status is not :waiting and not row.is_silent(profiles)
-  )
+  identified = rows.count(row => row.list == list and row.status is not :waiting | :no_answer)
   claimed = profiles.entry_list().sum(entry => undrawn_entries(entry.key, entry.value, list, rows))
   identified + claimed <= size
 }

@@ -106,11 +106,6 @@ pub fn Row.is_answered(self, profiles: Profiles) -> Bool {
   }
 }
 
-// Whether the draw was recorded, and counts as no answer.
-pub spec fn Row.is_silent(self, profiles: Profiles) -> Bool {
-  @status is :no_answer or (@member() is some(member) and not profiles.has(member))
-}
-
 spec fn Row.is_contact_with(self, member: Text) -> Bool {
   @status is :contact(reached) and reached == member
 }

@@ -81,7 +81,11 @@ fn Notebook.could_be_true(self) -> Bool {
     var entries_needed = calls.count(call => call.is_ineligible)
     for club in Club.all {
       claims = @said.filter(line => line.0 == club).map(line => line.1)
-      first = claims.first() else continue
+      first = claims.first() else {
+        entries_needed += calls.count(call => call.club == club)  // It has only declined.
+        continue
+      }
+
       entries = if directory == :a { first.a } else { first.b }
       if claims.any(other => other != first) { return false }
       if calls.count(call => call.club == club) > entries { return false }
@@ -113,7 +117,7 @@ fn Notebook.conflicts(self) -> List<Conflict> {
   for directory in Directory.all {
     calls = @calls.filter(call => @drawn[call.id] == directory)
     var claimants = List<Text>()
-    var entries_needed = @answers().count(call => @drawn[call.id] == directory)
+    var entries_needed = calls.count(call => call.is_ineligible or call.club is not none)
     for club in Club.all {
       [claimed] = @accounts(club) else continue
       undrawn = claimed.names().count(name => name == directory.name)
