@@ -16,7 +16,7 @@
 10. Taking in work never raises what I've spent, and never loses a finding or a report of mine.
 11. Changing the budget changes no draw, charge, report, conflict or total.
 12. A change of budget that's refused gives a reason, and changes nothing.
-13. A member that declined is never taken to have closed.
+13. A member that declined is never taken to have closed, nor its entry to be another member's.
 
 ## Other rules
 - A plan gives every list one draw before any gets a second, and a second, if the money left can buy it, before any gets more. It's refused if the amount can't cover the first ones.
@@ -25,7 +25,7 @@
 - While there's a debt, every plan and round is refused, even a free one.
 - A change of budget can't start a debt or add to one. During a debt, the same budget or any higher one is accepted, even if some debt is left.
 - A draw that gets no answer and no identity, or finds an ineligible entry, is still paid for.
-- While a member has only declined, its draws count as no answer in conflicts too, so another member may claim those entries.
+- Conflicts aren't saved, but worked out afresh. So a save that gave totals under an earlier release still restores, but may show a claim on a declined member's entry.
 - Totals need one answer from each list that has entries. Standard errors need two, unless the list has only one entry. Ineligible draws count toward those only in a list where no draw stands as declined.
 - A plan takes a list's sample so far to be its answered, ineligible and waiting draws, or just the waiting ones while it counts as having no answer. So it needn't top up a list that has one answered draw beside declined and ineligible ones, though that leaves no standard errors.
 - Lists, measures and the entries of one list must have distinct names, and a member's identity can't be blank.

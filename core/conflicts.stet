@@ -75,7 +75,7 @@ pub fn list_conflicts(
     }
   }
 
-  identified = rows.count(row => row.list == list and row.is_answered(profiles))
+  identified = rows.count(row => row.list == list and row.status.is_finding())
   if unmatched_claims > size - identified { conflicts.push(:too_many_claims(name, claimants)) }
   conflicts
 }

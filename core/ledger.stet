@@ -1,7 +1,5 @@
 // Every draw that has been made, whom it led to, and what it has cost.
 
-import ./profiles { Profiles }
-
 // Of the draws that lead to one member, the first to be recorded is the contact, and the others are
 // repeats, whether or not the member answered.
 pub type Status = waiting | no_answer | ineligible | contact(Text) | repeat(Text)
@@ -95,15 +93,6 @@ pub fn Row.member(self) -> Str? {
 
 pub fn Row.charge(self) -> Money {
   if @status is :repeat(_) { 0 } else { @cost }
-}
-
-// Whether the entry is known to be nobody's, or its member has a report, from any of its draws.
-pub fn Row.is_answered(self, profiles: Profiles) -> Bool {
-  match @status {
-    :contact(member) | :repeat(member) => profiles.has(member)
-    :ineligible => true
-    :waiting | :no_answer => false
-  }
 }
 
 spec fn Row.is_contact_with(self, member: Text) -> Bool {
