@@ -1,0 +1,69 @@
+// Holds totals to twenty seconds in surveys that have many lists.
+
+import multiframe { Findings, Report, SourceList, Survey, Weighting }
+import random
+
+// Draws the plan for `answers`, and has everyone answer. `listed[n]` is the lists that have member
+// n.
+fn surveyed(listed: [List<Int>], list_count: Size, measures: Size, answers: Int) -> Survey {
+  var lists =
+    List.filled_by(list_count, at => SourceList { name: "list {at}", entries: [], cost: 1 })
+  for member, own in listed {
+    for list in own { lists[list].entries.push("{member}") }
+  }
+
+  var survey = Survey.new(lists, answers, List.filled_by(measures, at => "measure {at}"))
+  var rng = random.new(2)
+  for draw in survey.draw(survey.plan(answers), List.filled_by(answers, _ => rng.float())) {
+    member = draw.entry.to_int() else panic("an entry is a member's number")
+    survey.record(draw.id, :answered(Report {
+      member: draw.entry,
+      lists: listed[member].map(list => "list {list}"),
+      values: List.filled_by(measures, at => F64((member + at) % 100)),
+    }))
+  }
+
+  survey
+}
+
+// Each list takes each member with its own chance.
+fn by_chance(members: Size, chances: [F64]) -> List<List<Int>> {
+  var rng = random.new(1)
+  all = List.filled_by(chances.size, list => Int(list))
+  List.filled_by(members, _ => all.filter(list => rng.chance(chances[list])))
+}
+
+type Missed { goal: Text }
+
+Missed is Shown {
+  fn text(self) -> Text { "expected {@goal}" }
+}
+
+fn check_time(job: Str, since: MonotonicTime) {
+  took = Clock.monotonic() - since
+  Console.print("{job} took {took}")
+  if took >= 20s { fail Missed { goal: "{job} to take under twenty seconds" } }
+}
+
+fn timed_estimate(job: Str, survey: Survey, weighting: Weighting) -> Findings {
+  since = Clock.monotonic()
+  findings = survey.estimate(weighting)
+  check_time(job, since)
+  findings
+}
+
+// Tunes the count, and checks its standard error as a multiple of an even split's.
+fn check_tuned_count(town: Str, survey: Survey, most: F64) {
+  even = timed_estimate("{town}, split evenly,", survey, :even).total.members.standard_error
+  tuned = timed_estimate("{town}, tuned,", survey, :best_for_count).total.members.standard_error
+  ratio = (tuned else panic("two answered")) / (even else panic("two answered"))
+  Console.print("Its standard error is {ratio.to_fixed(4)} times an even split's")
+  if not (ratio <= most) {
+    fail Missed { goal: "at most {most} times an even split's error" }
+  }
+}
+
+fn main() {
+  like_lists = surveyed(by_chance(50_000, List.filled(30, 0.9)), 30, 1, 30_000)
+  check_tuned_count("30 like lists", like_lists, 1.01)
+}
