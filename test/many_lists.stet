@@ -63,7 +63,32 @@ fn check_tuned_count(town: Str, survey: Survey, most: F64) {
   }
 }
 
+// Everything that tunes shares is quick, however many lists there are and however much they
+// overlap. The search is longest when there's a register, which has everyone.
+fn check_tuning() {
+  for list_count in [10, 30, 60] {
+    for (first, others) in [(0.5, 0.5), (0.95, 0.95), (1.0, 0.5), (1.0, 0.95)] {
+      town = "A list at {first} and {list_count - 1} at {others}"
+      listed = by_chance(20_000, [first][..] + List.filled(list_count - 1, others))
+      var survey = surveyed(listed, list_count, 1, 10_000)
+      check_tuned_count(town, survey, 1.01)
+      _ = timed_estimate("{town}, tuned for a measure,", survey, :best_for("measure 0"))
+
+      survey.set_budget(20_000)
+      since = Clock.monotonic()
+      _ = survey.plan_from_findings(1000)
+      check_time("{town}, planned,", since)
+    }
+  }
+}
+
 fn main() {
   like_lists = surveyed(by_chance(50_000, List.filled(30, 0.9)), 30, 1, 30_000)
   check_tuned_count("30 like lists", like_lists, 1.01)
+
+  // Speed isn't bought by giving up a gain that takes a long search.
+  with_register = surveyed(by_chance(50_000, [1.0][..] + List.filled(19, 0.5)), 20, 1, 30_000)
+  check_tuned_count("A register and 19 lists", with_register, 0.1)
+
+  check_tuning()
 }
