@@ -30,6 +30,7 @@
 - A plan takes a list's sample so far to be its answered, ineligible and waiting draws, or just the waiting ones while it counts as having no answer. So it needn't top up a list that has one answered draw beside declined and ineligible ones, though that leaves no standard errors.
 - Lists, measures and the entries of one list must have distinct names, and a member's identity can't be blank.
 - Two reports agree only if their values are exactly equal. A report that differs from an earlier settlement is a new conflict.
+- Tuning ends when going on would gain too little for the time that it takes. So with dozens of lists the shares can fall short of the best, most of all where one list has everyone.
 - An overlap that no contacted member is in isn't listed.
 - Money is in whole units. Lists are refused if the cost of all their entries together doesn't fit in an Int.
 - Totals are refused if adding up a measure, or its standard error, overflows an F64.

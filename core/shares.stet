@@ -14,9 +14,13 @@ pub fn Shares.new(weights: [Int]) -> Shares {
   Shares { parts: whole.split_by_weights(weights) else panic("some list has a positive weight") }
 }
 
-pub fn Shares.transfer(edit self, from: Size, to: Size, amount: Share) {
-  require from < @parts.size, to < @parts.size, 0 <= amount <= @parts[from]
+// Fractions are scaled to add up to this, so that they have more digits than a Share keeps.
+const weight_scale = 1e12
 
-  @parts[from] -= amount
-  @parts[to] += amount
+// The same, for weights that needn't be whole numbers.
+pub fn Shares.in_proportion(weights: [F64]) -> Shares {
+  total = weights.sum()
+  Shares.new(weights.map(weight => {
+    (weight / total * weight_scale).to_int() else panic("some list has a positive weight")
+  }))
 }

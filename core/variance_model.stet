@@ -6,13 +6,21 @@
 // look certain that it's empty, get all of its share, and drag the total down.
 
 import ./sample { Domain, Figure, ListSample, Sample }
-import ./shares { Share, Shares }
+import ./shares { Shares }
 import ./weighting { shares_by_sampling_rate }
 
-// The search ends when a pass saves less than this fraction of the starting variance, or after this
-// many passes. Any shares give valid totals, so stopping early only costs a little precision.
-const least_saving = 1e-9
+// The search ends when a pass saves too little, or after this many. Any shares give valid totals,
+// so stopping early only costs a little precision.
 const most_passes = 1000
+
+// A pass has to save this fraction of the starting variance.
+const least_saving = 1e-9
+
+// A pass takes time for each share, so for each it has to save this much more of what's left.
+const least_saving_per_share = 1e-10
+
+// A census has no curvature to divide by, so it's given this fraction of its domain's greatest.
+const least_curvature = 1e-9
 
 // A small sample often misses the members that few other lists have. The list would then look
 // uniform, and the shares would swing further than the evidence warrants. So the model gives each
@@ -50,16 +58,19 @@ data ListModel {
 }
 
 // `missable` is how many undrawn entries there are for each answer, in its best sampled list.
-data DomainModel { total: F64, parts: List<Part>, shares: Shares, missable: F64 }
+data DomainModel { total: F64, parts: List<Part>, missable: F64 }
 
-// A domain's entries in one of its lists, and the sum of their squared values.
-data Part { list: Size, entries: F64 = 0.0, squares: F64 = 0.0 }
+// One list's share of a domain, the domain's entries in that list, and the sum of their squared
+// values.
+data Part { list: Size, share: F64, entries: F64 = 0.0, squares: F64 = 0.0 }
 
 // Each list's variance as a multiple of the average over the `open` lists, which are those with
 // entries left to draw. That average counts as one more answer, so that a list isn't starved of
 // draws because its first few answers happened to be alike.
 pub fn variances_for_planning(sample: Sample, figure: Figure, open: [Int]) -> List<F64> {
-  variances = VarianceModel.fit_with(sample, figure, :at_worst).entry_variances()
+  var model = VarianceModel.fit_with(sample, figure, :at_worst)
+  model.round_shares()
+  variances = model.entry_variances()
   total = open.sum(list => variances[list])
   if total == 0.0 { return variances.map(_ => 1.0) }
 
@@ -94,10 +105,10 @@ fn VarianceModel.new(sample: Sample, figure: Figure) -> VarianceModel {
   unit = working_unit(sample, figure)
   for at, shares in shares_by_sampling_rate(sample) {
     domain = pool(sample, sample.domains[at], shares, figure, unit)
-    for slot, part in domain.parts {
+    for part in domain.parts {
       lists[part.list].entries += part.entries
       lists[part.list].open += part.entries
-      lists[part.list].total += F64(shares.parts[slot]) * domain.total
+      lists[part.list].total += part.share * domain.total
     }
 
     domains.push(domain)
@@ -119,9 +130,14 @@ fn working_unit(sample: Sample, figure: Figure) -> F64 {
 }
 
 fn pool(sample: Sample, domain: Domain, shares: Shares, figure: Figure, unit: F64) -> DomainModel {
-  var total = 0.0, parts = domain.lists.map(list => Part { list })
+  var total = 0.0
+  var parts = List.filled_by(domain.lists.size, slot => Part {
+    list: domain.lists[slot],
+    share: F64(shares.parts[slot]),
+  })
+
   for slot, list in domain.lists {
-    weight = F64(shares.parts[slot]) * sample.lists[list].expansion()
+    weight = parts[slot].share * sample.lists[list].expansion()
     for profile in domain.reached[slot] {
       members = weight / F64(profile.entries_in(list))
       value = figure.value_in(profile) / unit
@@ -136,7 +152,7 @@ fn pool(sample: Sample, domain: Domain, shares: Shares, figure: Figure, unit: F6
 
   missable = domain.lists.map(list => sample.lists[list].expansion() - 1.0).min()
     else panic("a domain has a list")
-  DomainModel { total, parts, shares, missable }
+  DomainModel { total, parts, missable }
 }
 
 // Adds the imagined members. Their values are like those of the list's other members, each counted
@@ -145,9 +161,9 @@ fn pool(sample: Sample, domain: Domain, shares: Shares, figure: Figure, unit: F6
 fn VarianceModel.smooth(edit self, samples: [ListSample], unseen: Unseen) {
   var listed = List.filled(@lists.size, Tally {}), owned = List.filled(@lists.size, Tally {})
   for domain in @domains {
-    for slot, part in domain.parts {
+    for part in domain.parts {
       listed[part.list].add(domain, part, 1.0)
-      owned[part.list].add(domain, part, F64(domain.shares.parts[slot]))
+      owned[part.list].add(domain, part, part.share)
     }
   }
 
@@ -202,27 +218,41 @@ fn Tally.add(edit self, domain: DomainModel, part: Part, weight: F64) {
   @missable += weight * part.entries * domain.missable
 }
 
-pub fn VarianceModel.shares(self) -> List<Shares> { @domains.map(domain => domain.shares) }
+pub fn VarianceModel.shares(self) -> List<Shares> {
+  @domains.map(domain => Shares.in_proportion(domain.parts.map(part => part.share)))
+}
 
-// The variance is a convex quadratic in the shares, so it's at its least when no transfer between
-// two lists of one overlap would lower it.
+// A mere trace of a share would show a variance in a list that has none.
+fn VarianceModel.round_shares(edit self) {
+  for at, shares in @shares() {
+    for slot, share in shares.parts { @domains[at].set_share(slot, F64(share), edit @lists) }
+  }
+}
+
+// The variance is a convex quadratic in the shares, so it's at its least when no other division of
+// any one overlap would lower it.
 fn VarianceModel.minimize(edit self) {
   var start = 0.0
   for at, variance in @entry_variances() {
     start += (@lists[at].variance_factor + @lists[at].declining_factor) * variance
   }
 
+  share_count = F64(@domains.sum(domain => domain.parts.size))
+  coefficients = @lists.map(list => list.coefficients())
+  var left = start, responses = List<Response>()
   for _ in 0..most_passes {
     var saved = 0.0
     for edit domain in @domains {
-      for from in 0..domain.parts.size {
-        for to in 0..domain.parts.size {
-          if from != to { saved += domain.transfer(from, to, edit @lists) }
-        }
+      responses.clear()
+      for part in domain.parts {
+        responses.push(domain.response(part, coefficients[part.list], @lists[part.list].total))
       }
+
+      saved += domain.divide(edit responses, edit @lists)
     }
 
-    if saved <= start * least_saving { return }
+    left -= saved
+    if saved <= start * least_saving + left * least_saving_per_share * share_count { return }
   }
 }
 
@@ -230,9 +260,7 @@ fn VarianceModel.minimize(edit self) {
 fn VarianceModel.entry_variances(self) -> List<F64> {
   var squares = @lists.map(list => list.imagined_squares)
   for domain in @domains {
-    for slot, part in domain.parts {
-      squares[part.list] += F64(domain.shares.parts[slot]).powi(2) * part.squares
-    }
+    for part in domain.parts { squares[part.list] += part.share.powi(2) * part.squares }
   }
 
   List.filled_by(@lists.size, at => {
@@ -245,32 +273,71 @@ fn VarianceModel.entry_variances(self) -> List<F64> {
   })
 }
 
-// Moves as much of one list's share to another as lowers the variance, and returns what that saves.
-fn DomainModel.transfer(edit self, from: Size, to: Size, edit lists: [ListModel]) -> F64 {
-  (from_slope, from_curvature) = @response(from, lists)
-  (to_slope, to_curvature) = @response(to, lists)
-  fall = from_slope - to_slope
-  curvature = from_curvature + to_curvature
-  if fall <= 0.0 or curvature <= 0.0 { return 0.0 }
+// Giving a list the share x of a domain, where it had none, adds slope × x + curvature × x² to the
+// variance.
+data Response { slope: F64, curvature: F64 }
 
-  best = min(fall / (2.0 * curvature), F64(@shares.parts[from]))
-  amount = Share.from_float(best, :half_even) else panic("a share is from 0 to 1")
-  @shares.transfer(from, to, amount)
-
-  moved = F64(amount)
-  lists[@parts[from].list].total -= moved * @total
-  lists[@parts[to].list].total += moved * @total
-  moved * (fall - curvature * moved)
+fn DomainModel.response(self, part: Part, coefficients: (F64, F64), list_total: F64) -> Response {
+  (of_squares, of_total) = coefficients
+  Response {
+    slope: -2.0 * of_total * @total * (list_total - part.share * @total),
+    curvature: of_squares * part.squares - of_total * @total.powi(2),
+  }
 }
 
-// Adding x to one list's share adds slope * x + curvature * x² to the variance.
-fn DomainModel.response(self, slot: Size, lists: [ListModel]) -> (F64, F64) {
-  part = @parts[slot]
-  list = lists[part.list]
-  (of_squares, of_total) = list.coefficients()
-  slope =
-    2.0 * (of_squares * F64(@shares.parts[slot]) * part.squares - of_total * @total * list.total)
-  (slope, of_squares * part.squares - of_total * @total.powi(2))
+// Gives the domain the shares that are best while the other domains keep theirs, and returns what
+// that saves.
+fn DomainModel.divide(edit self, edit responses: [Response], edit lists: [ListModel]) -> F64 {
+  var unit = 0.0, least_slope = F64.infinity()
+  for response in responses {
+    unit = max(unit, response.curvature)
+    least_slope = min(least_slope, response.slope)
+  }
+
+  if unit == 0.0 { return 0.0 }
+
+  // The best shares stay the same, and rounding can't swamp those of a domain with tiny values.
+  for edit response in responses {
+    response.slope = (response.slope - least_slope) / unit
+    response.curvature = max(response.curvature / unit, least_curvature)
+  }
+
+  cost = marginal_cost(responses)
+  var saved = 0.0
+  for slot, response in responses {
+    before = @parts[slot].share
+    share = max(cost - response.slope, 0.0) / (2.0 * response.curvature)
+    saved += (before - share) * (response.slope + response.curvature * (before + share))
+    @set_share(slot, share, edit lists)
+  }
+
+  saved * unit
+}
+
+// At the best shares, a little more would add the same to the variance in every list that has any.
+// This returns that rate. It's solved as if every list had a share, and then again without those
+// whose slope alone is too steep, until no more drop out.
+fn marginal_cost(responses: [Response]) -> F64 {
+  var cost = 2.0  // The list with a slope of 0 would take the whole domain for this.
+  loop {
+    var share_per_cost = 0.0, wanted = 1.0
+    for response in responses {
+      if response.slope >= cost { continue }
+      rate = 0.5 / response.curvature
+      share_per_cost += rate
+      wanted += rate * response.slope
+    }
+
+    lower = wanted / share_per_cost
+    if not (lower < cost) { return cost }
+    cost = lower
+  }
+}
+
+fn DomainModel.set_share(edit self, slot: Size, share: F64, edit lists: [ListModel]) {
+  edit part = @parts[slot]
+  lists[part.list].total += (share - part.share) * @total
+  part.share = share
 }
 
 // The list adds a × squares − b × total² to the variance, where `squares` sums the squares of its

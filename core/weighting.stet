@@ -12,9 +12,6 @@ pub type Weighting =
   | by_sampling_rate
   | even
 
-// Weights are scaled to add up to this, so that they have more digits than a Share keeps.
-const weight_scale = 1e12
-
 pub fn even_shares(sample: Sample) -> List<Shares> {
   sample.domains.map(domain => Shares.new(domain.lists.map(_ => 1)))
 }
@@ -28,10 +25,7 @@ pub fn shares_by_sampling_rate(sample: Sample) -> List<Shares> {
       return Shares.new(lists.map(list => if list.is_census() { 1 } else { 0 }))
     }
 
-    total = lists.sum(sampling_odds)
-    Shares.new(lists.map(list => {
-      (sampling_odds(list) / total * weight_scale).to_int() else panic("each list has an answer")
-    }))
+    Shares.in_proportion(lists.map(sampling_odds))
   })
 }
 
