@@ -33,6 +33,17 @@ fn by_chance(members: Size, chances: [F64]) -> List<List<Int>> {
   List.filled_by(members, _ => all.filter(list => rng.chance(chances[list])))
 }
 
+// Each member is in one to three lists.
+fn by_parish(members: Size, list_count: Size) -> List<List<Int>> {
+  var rng = random.new(1)
+  List.filled_by(members, _ => {
+    wanted = 1 + rng.below(3)
+    var own = List<Int>()
+    while own.size < wanted { own.push_unique(rng.below(list_count)) }
+    own
+  })
+}
+
 type Missed { goal: Text }
 
 Missed is Shown {
@@ -91,4 +102,8 @@ fn main() {
   check_tuned_count("A register and 19 lists", with_register, 0.1)
 
   check_tuning()
+
+  parishes = surveyed(by_parish(200_000, 500), 500, 200, 100_000)
+  _ = timed_estimate("500 lists and 200 measures, split evenly,", parishes, :even)
+  _ = timed_estimate("500 lists and 200 measures, tuned,", parishes, :best_for("measure 0"))
 }
