@@ -93,6 +93,17 @@ fn check_tuning() {
   }
 }
 
+// Lists that a member isn't in don't slow its totals, however many measures there are.
+fn check_parishes() {
+  for (list_count, measures) in [(100, 500), (300, 200), (1000, 50), (3000, 10)] {
+    survey =
+      surveyed(by_parish(100_000, Size(list_count)), Size(list_count), Size(measures), 40_000)
+    for weighting in [Weighting.by_sampling_rate, :best_for_count] {
+      _ = timed_estimate("{list_count} lists and {measures} measures", survey, weighting)
+    }
+  }
+}
+
 fn main() {
   like_lists = surveyed(by_chance(50_000, List.filled(30, 0.9)), 30, 1, 30_000)
   check_tuned_count("30 like lists", like_lists, 1.01)
@@ -106,4 +117,5 @@ fn main() {
   parishes = surveyed(by_parish(200_000, 500), 500, 200, 100_000)
   _ = timed_estimate("500 lists and 200 measures, split evenly,", parishes, :even)
   _ = timed_estimate("500 lists and 200 measures, tuned,", parishes, :best_for("measure 0"))
+  check_parishes()
 }

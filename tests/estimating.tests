@@ -1,4 +1,4 @@
-import multiframe { Estimate, Findings, Report, Survey, Weighting }
+import multiframe { Estimate, Findings, Report, SourceList, Survey, Totals, Weighting }
 import ./helpers { answer, draw_in_order, is_near, numbered }
 
 // Each answer from a stands for 5 entries, and each from b for 3.
@@ -185,4 +185,42 @@ test "a change of unit changes each estimate and its standard error by just that
         and is_near(error / factor, wanted)
     }
   }
+}
+
+type Place = Int where 0 <= it <= 2
+
+// The overlap of a and b, whose members have these values. A third list that shares no member may
+// come before, between or after them, with this many answers.
+fn overlap_beside(values: [i8; 4], third: (Place, Int)?) -> Totals {
+  var lists: List<SourceList> = [numbered("a", 20, 1), numbered("b", 6, 1)]
+  var counts: List<Int> = [2, 2]
+  if third is some((place, answers)) {
+    lists.insert(place, numbered("c", 9, 1))
+    counts.insert(place, answers)
+  }
+
+  var survey = Survey.new(lists, 9, ["people"]), shared = 0
+  for draw in draw_in_order(edit survey, counts) {
+    if draw.list == "c" {
+      survey.record(draw.id, answer(draw.entry, ["c"], [F64(draw.id)]))
+    } else {
+      survey.record(draw.id, answer(draw.entry, ["a", "b"], [F64(values[shared])]))
+      shared += 1
+    }
+  }
+
+  survey.estimate(:by_sampling_rate).overlaps[0].totals
+}
+
+test "another list changes no figure of an overlap, but with one answer it leaves no errors" (
+  values: [i8; 4],
+  place: Place,
+) {
+  alone = overlap_beside(values, none)
+  expect overlap_beside(values, (place, 2)) == alone
+
+  thin = overlap_beside(values, (place, 1))
+  expect thin.members == Estimate { ..alone.members, standard_error: none }
+  expect thin.measures["people"] == Estimate { ..alone.measures["people"], standard_error: none }
+  expect thin.cautious_count_error is none
 }
