@@ -2,9 +2,8 @@
 // estimates are added up. The lists are sampled independently, so their variances add up too.
 
 import math
-import ./profiles { Profile }
-import ./sample { Domain, Figure, ListSample }
-import ./shares { Share, Shares }
+import ./sample { Domain, Figure, ListSample, unseen_domain }
+import ./shares { Shares }
 
 // There's no standard error while some list has just one answer to stand for several entries.
 pub data Estimate { value: F64, standard_error: F64? }
@@ -12,91 +11,150 @@ pub data Estimate { value: F64, standard_error: F64? }
 pub data WeightedDomain { domain: Domain, shares: Shares }
   where shares.parts.size == domain.lists.size
 
-// What each of a list's answers from this domain counts for: the list's share of the member's
-// value.
-spec fn WeightedDomain.terms(self, list: Int, figure: Figure) -> [F64] {
-  range_list(0, @domain.lists.size).flat_map(slot => @slot_terms(slot, list, figure))
+// The members that only this list has, where none was seen.
+pub fn WeightedDomain.unseen(list: Size) -> WeightedDomain {
+  WeightedDomain { domain: unseen_domain([list]), shares: Shares.new([1]) }
 }
 
-spec fn WeightedDomain.slot_terms(self, slot: Int, list: Int, figure: Figure) -> [F64] {
+// A draw that reached a member, with its list's share of that member, and how many entries the
+// member has in that list.
+data Answer { share: F64, entries: F64, values: [F64] }
+
+spec fn WeightedDomain.answers(self, list: Int) -> [Answer] {
+  range_list(0, @domain.lists.size).flat_map(slot => @slot_answers(slot, list))
+}
+
+spec fn WeightedDomain.slot_answers(self, slot: Int, list: Int) -> [Answer] {
   if @domain.lists.get(slot) != list { return [] }
-  (@domain.reached.get(slot) else []).map(
-    profile => term(@shares.parts[slot], profile, list, figure)
-  )
+  (@domain.reached.get(slot) else []).map(profile => Answer {
+    share: F64(@shares.parts[slot]),
+    entries: F64(profile.lists.count(named => named == list)),
+    values: profile.values,
+  })
 }
 
-spec fn term(share: Share, profile: Profile, list: Int, figure: Figure) -> F64 {
-  value = if figure is :measure(at) { profile.values.get(at) else 0.0 } else { 1.0 }
-  F64(share) * value / F64(profile.lists.count(named => named == list))
+// What an answer counts for: its list's share of the member's value.
+spec fn term(answer: Answer, figure: Figure) -> F64 {
+  value = if figure is :measure(at) { answer.values.get(at) else 0.0 } else { 1.0 }
+  answer.share * value / answer.entries
 }
 
-// Estimates a figure's total over some of the domains.
-pub fn estimate_total(lists: [ListSample], domains: [WeightedDomain], figure: Figure) -> Estimate {
-  spec by_list =
-    range_list(0, lists.size).map(list => domains.flat_map(each => each.terms(list, figure)))
-  claim identical(result, expand(lists, by_list))
+// The answers from a group of members, sorted by list once for all of the figures. `most[i]` is the
+// most that an answer from `lists[i]` could add to their count.
+pub type Group {
+  lists: List<ListSample>,
+  answers: List<List<Answer>>,
+  most: List<F64>,
+  has_errors: Bool,
+  pub readonly seen: Int,
+}
 
-  var terms = lists.map(_ => List<F64>())
+// Everyone in these domains.
+pub fn Group.of_all(lists: [ListSample], domains: [WeightedDomain], has_errors: Bool) -> Group {
+  claim result.lists == lists and result.answers.size == lists.size
+  claim every list, found in result.answers {
+    identical(found[..], domains.flat_map(each => each.answers(list)))
+  }
+
+  var answers = lists.map(_ => List<Answer>())
   for at, weighted in domains {
-    invariant terms.size == lists.size
-    invariant every list, found in terms {
-      identical(found[..], domains[..at].flat_map(done => done.terms(list, figure)))
+    invariant answers.size == lists.size
+    invariant every list, found in answers {
+      identical(found[..], domains[..at].flat_map(done => done.answers(list)))
     }
 
-    weighted.add_terms(figure, edit terms)
-  }
-
-  expand(lists, terms)
-}
-
-fn WeightedDomain.add_terms(self, figure: Figure, edit terms: [List<F64>]) {
-  claim every list, found in terms {
-    identical(found[..], (old terms)[list] + @terms(list, figure))
-  }
-
-  for slot, list in @domain.lists {
-    invariant every other, found in terms {
-      identical(
-        found[..],
-        (old terms)[other] + range_list(0, slot).flat_map(done => @slot_terms(done, other, figure)),
-      )
-    }
-
-    share = F64(@shares.parts[slot])
-    spec before = terms
-    for at, profile in @domain.reached[slot] {
-      invariant every other, found in terms {
+    spec before = answers
+    for slot, list in weighted.domain.lists {
+      invariant answers.size == lists.size
+      invariant every other, found in answers {
         identical(
           found[..],
-          before[other] + if other == list { @slot_terms(slot, list, figure)[..at] } else { [] },
+          before[other] + range_list(0, slot).flat_map(done => weighted.slot_answers(done, other)),
         )
       }
 
-      // A member's value is spread over its entries in a list, since each could have been drawn.
-      terms[list].push(share * figure.value_in(profile) / F64(profile.entries_in(list)))
+      answers[list] += weighted.answers_at(slot)
     }
+  }
+
+  Group {
+    lists,
+    answers,
+    most: lists.map(_ => 1.0),
+    has_errors,
+    seen: domains.sum(weighted => weighted.domain.seen),
   }
 }
 
-// Scales each list's terms up from its answers to all of its entries, and adds the lists together.
-fn expand(lists: [ListSample], terms: [List<F64>]) -> Estimate {
-  var value = 0.0, standard_error: F64? = 0.0
-  for at, list in lists {
-    value += list.expansion() * math.sum(terms[at])
-    standard_error = match (standard_error, list_error(list, terms[at])) {
-      (some(so_far), some(more)) => so_far.hypot(more)
-      else => none
-    }
+// One domain. The other lists add nothing to it, and there may be hundreds, so they're left out.
+pub fn Group.of_one(lists: [ListSample], weighted: WeightedDomain, has_errors: Bool) -> Group {
+  claim result.lists == weighted.domain.lists.map(list => lists[list])
+  claim result.answers.size == weighted.domain.lists.size
+  claim every slot, found in result.answers {
+    identical(found[..], weighted.slot_answers(slot, weighted.domain.lists[slot]))
   }
 
-  Estimate { value, standard_error }
+  var answers = List<List<Answer>>()
+  for slot in 0..weighted.domain.lists.size { answers.push(weighted.answers_at(slot)) }
+  Group {
+    lists: weighted.domain.lists.map(list => lists[list]),
+    answers,
+    most: weighted.shares.parts.map(share => F64(share)),
+    has_errors,
+    seen: weighted.domain.seen,
+  }
+}
+
+fn WeightedDomain.answers_at(self, slot: Size) -> List<Answer> {
+  require slot < @domain.lists.size
+
+  claim identical(result[..], @slot_answers(slot, @domain.lists[slot]))
+
+  list = @domain.lists[slot]
+  share = F64(@shares.parts[slot])
+  var answers = List<Answer>()
+  for at, profile in @domain.reached[slot] {
+    invariant identical(answers[..], @slot_answers(slot, list)[..at])
+
+    answers.push(Answer { share, entries: F64(profile.entries_in(list)), values: profile.values })
+  }
+
+  answers
+}
+
+// Estimates a figure's total over the group.
+pub fn Group.estimate(self, figure: Figure) -> Estimate {
+  spec by_list = @answers.map(answers => answers[..].map(answer => term(answer, figure)))
+  claim identical(result, expand(@lists, by_list, @has_errors))
+
+  expand(@lists, @terms(figure), @has_errors)
+}
+
+// A member's value is spread over its entries in a list, since each could have been drawn.
+fn Group.terms(self, figure: Figure) -> List<List<F64>> {
+  @answers.map(
+    answers => answers.map(answer => answer.share * figure.value_in(answer.values) / answer.entries)
+  )
+}
+
+// Scales each list's terms up from its answers to all of its entries, and adds the lists together.
+fn expand(lists: [ListSample], terms: [List<F64>], has_errors: Bool) -> Estimate {
+  var value = 0.0, error = 0.0
+  for at, list in lists {
+    if terms[at].is_empty() { continue }
+    value += list.expansion() * math.sum(terms[at])
+    if has_errors { error = error.hypot(list_error(list, terms[at])) }
+  }
+
+  Estimate { value, standard_error: if has_errors { error } else { none } }
 }
 
 // The standard error of one list's part of a total. An answer that has no term counts as 0, since
 // it's from outside these domains.
-fn list_error(list: ListSample, terms: [F64]) -> F64? {
+fn list_error(list: ListSample, terms: [F64]) -> F64 {
+  require list.has_standard_error()
+
   if list.is_census() { return 0.0 }
-  if not list.has_standard_error() { return none }
 
   // Terms are measured against the largest, so that their squares neither overflow nor vanish.
   var unit = 0.0
@@ -134,22 +192,15 @@ fn two_phase_variance(list: ListSample, mean: F64, variance: F64) -> F64 {
     + list.declining_factor() * variance
 }
 
-// Widens the `usual` standard error of these domains' count, to allow for one unlike answer that
-// each list's sample missed. `most[i]` is the most that an answer from list i could count for.
-pub fn cautious_error(
-  usual: F64,
-  lists: [ListSample],
-  domains: [WeightedDomain],
-  most: [F64],
-) -> F64 {
-  var terms = lists.map(_ => List<F64>())
-  for weighted in domains { weighted.add_terms(:members, edit terms) }
-
+// Widens the `usual` standard error of the group's count, to allow for one unlike answer that each
+// list's sample missed.
+pub fn Group.cautious_error(self, usual: F64) -> F64 {
+  terms = @terms(:members)
   var allowance = 0.0
-  for at, list in lists {
+  for at, list in @lists {
     if list.is_census() { continue }
     mean = math.sum(terms[at]) / F64(list.answered)
-    farthest = max(mean, most[at] - mean)
+    farthest = max(mean, @most[at] - mean)
     allowance += list.variance_factor(list.answered) * farthest.powi(2) / F64(list.answered - 1)
   }
 

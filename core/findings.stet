@@ -1,6 +1,6 @@
 // What a survey found, in terms of the caller's names.
 
-import ./estimator { Estimate, WeightedDomain, cautious_error, estimate_total }
+import ./estimator { Estimate, Group, WeightedDomain }
 import ./problem { Problem }
 import ./sample { ListSample }
 import ./shares { Share }
@@ -51,7 +51,7 @@ pub spec fn reports_true_shares(
   list_names: [Text],
   measures: [Text],
 ) -> Bool {
-  findings.total.come_from(domains, lists, measures)
+  findings.total.come_from(Group.of_all(lists, domains, have_errors(lists)), measures)
     and are_overlaps_of(findings.overlaps, domains, lists, list_names, measures)
 }
 
@@ -66,22 +66,20 @@ spec fn are_overlaps_of(
   overlaps.size == shared.size and every at, overlap in overlaps {
     overlap.shares == shared[at].shares.parts
       and overlap.lists == shared[at].domain.lists.map(list => list_names.get(list) else "")
-      and overlap.totals.come_from([shared[at]], lists, measures)
+      and overlap.totals.come_from(Group.of_one(lists, shared[at], have_errors(lists)), measures)
   }
 }
 
-// Whether each figure is the estimate for these domains, with their shares.
-spec fn Totals.come_from(
-  self,
-  domains: [WeightedDomain],
-  lists: [ListSample],
-  measures: [Text],
-) -> Bool {
-  identical(@members, estimate_total(lists, domains, :members)) and every at, measure in measures {
-    @measures.get(measure) is some(estimate)
-      and identical(estimate, estimate_total(lists, domains, :measure(at)))
+// Whether each figure is the estimate for this group, with its shares.
+spec fn Totals.come_from(self, group: Group, measures: [Text]) -> Bool {
+  identical(@members, group.estimate(:members)) and every at, measure in measures {
+    @measures.get(measure) is some(estimate) and identical(estimate, group.estimate(:measure(at)))
   }
 }
+
+// One list without a standard error leaves every figure without one, even those that it's no part
+// of.
+fn have_errors(lists: [ListSample]) -> Bool { lists.all(list => list.has_standard_error()) }
 
 pub fn summarize(
   list_names: [Text],
@@ -95,16 +93,17 @@ pub fn summarize(
     reports_true_shares(result, domains, lists, list_names, measures)
   }
 
+  has_errors = have_errors(lists)
   var only_in = Map<Text, Totals>(), overlaps = List<Overlap>()
   for list, name in list_names {
-    only_in[name] = totals_over([], shares_by_list(lists.size, [list], [1]), lists, measures)
+    unseen = WeightedDomain.unseen(list)
+    only_in[name] = totals_over(Group.of_one(lists, unseen, has_errors), measures)
   }
 
   for at, weighted in domains {
     invariant are_overlaps_of(overlaps, domains[..at], lists, list_names, measures)
 
-    most = shares_by_list(lists.size, weighted.domain.lists, weighted.shares.parts)
-    totals = totals_over(domains[at..at + 1], most, lists, measures)
+    totals = totals_over(Group.of_one(lists, weighted, has_errors), measures)
     names = weighted.domain.lists.map(list => list_names[list])
     if names is [name] {
       only_in[name] = totals
@@ -113,42 +112,28 @@ pub fn summarize(
     }
   }
 
-  total = totals_over(domains, lists.map(_ => 1.0), lists, measures)
+  total = totals_over(Group.of_all(lists, domains, has_errors), measures)
   Findings { total, overlaps, only_in }
 }
 
-// Every list's share of one domain, which is 0 if it isn't among the `owners`.
-fn shares_by_list(list_count: Size, owners: [Size], shares: [Share]) -> List<F64> {
-  var all = List.filled(list_count, 0.0)
-  for slot, list in owners { all[list] = F64(shares[slot]) }
-  all
-}
-
-// `most[i]` is the most that an answer from list i could add to the count of these members.
-fn totals_over(
-  domains: [WeightedDomain],
-  most: [F64],
-  lists: [ListSample],
-  measures: [Text],
-) -> Totals fails Problem {
+fn totals_over(group: Group, measures: [Text]) -> Totals fails Problem {
   proved require measures.all_distinct(measure => measure)
   claim succeeds or fails :values_too_large(_)
-  claim if succeeds { result.come_from(domains, lists, measures) }
+  claim if succeeds { result.come_from(group, measures) }
 
   var estimates = Map<Text, Estimate>()
+  estimates.reserve(measures.size)
   for at, measure in measures {
-    estimate = estimate_total(lists, domains, :measure(at))
+    estimate = group.estimate(:measure(at))
     if not estimate.is_finite() { fail :values_too_large(measure) }
     estimates[measure] = estimate
   }
 
-  members = estimate_total(lists, domains, :members)
+  members = group.estimate(:members)
   Totals {
-    seen: domains.sum(weighted => weighted.domain.seen),
+    seen: group.seen,
     members,
-    cautious_count_error: members.standard_error.map(
-      usual => cautious_error(usual, lists, domains, most)
-    ),
+    cautious_count_error: members.standard_error.map(usual => group.cautious_error(usual)),
     measures: estimates,
   }
 }

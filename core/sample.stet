@@ -16,10 +16,10 @@ pub data Domain { lists: List<Size>, reached: List<List<Profile>>, seen: Size }
 // What's being added up.
 pub type Figure = members | measure(Size)
 
-pub fn Figure.value_in(self, profile: Profile) -> F64 {
+pub fn Figure.value_in(self, values: [F64]) -> F64 {
   match self {
     :members => 1.0
-    :measure(at) => profile.values[at]
+    :measure(at) => values[at]
   }
 }
 
@@ -87,6 +87,6 @@ pub fn group_by_domain(rows: [Row], profiles: Profiles) -> List<Domain> {
   found
 }
 
-fn unseen_domain(lists: [Size]) -> Domain {
+pub fn unseen_domain(lists: [Size]) -> Domain {
   Domain { lists, reached: lists.map(_ => List<Profile>()), seen: 0 }
 }

@@ -122,7 +122,9 @@ fn working_unit(sample: Sample, figure: Figure) -> F64 {
   var largest = 0.0
   for domain in sample.domains {
     for profiles in domain.reached {
-      for profile in profiles { largest = max(largest, figure.value_in(profile).abs()) }
+      for profile in profiles {
+        largest = max(largest, figure.value_in(profile.values).abs())
+      }
     }
   }
 
@@ -140,7 +142,7 @@ fn pool(sample: Sample, domain: Domain, shares: Shares, figure: Figure, unit: F6
     weight = parts[slot].share * sample.lists[list].expansion()
     for profile in domain.reached[slot] {
       members = weight / F64(profile.entries_in(list))
-      value = figure.value_in(profile) / unit
+      value = figure.value_in(profile.values) / unit
       total += members * value
       for edit part in parts {
         entries = F64(profile.entries_in(part.list))
