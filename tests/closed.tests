@@ -1,0 +1,63 @@
+// Tuning where entries have closed, which a few draws can easily miss.
+import multiframe { Survey, Weighting }
+import ./helpers { answer, draw_in_order, numbered }
+import ./towns { Club, close_every, repeat_survey, town_by_chance }
+
+// Lists of 1,000 entries have the same members, each of 10 people. Of 500 draws from the first,
+// `closed` have closed. The few from each of the others find none that has.
+fn one_list_shows_closures(closed: Int, few: [Int]) -> Survey {
+  names = List.filled_by(1 + few.size, at => "list {at} ")
+  var survey = Survey.new(names.map(name => numbered(name, 1000, 1)), 1000, ["people"])
+  for draw in draw_in_order(edit survey, [500][..] + few) {
+    survey.record(
+      draw.id,
+      if draw.id < closed { :ineligible } else { answer(draw.entry, names, [10.0]) },
+    )
+  }
+
+  survey
+}
+
+test "three draws that find no closed entry don't outweigh 500 that find a fifth" {
+  findings = one_list_shows_closures(100, [3]).estimate(each(:best_for_count, :best_for("people")))
+  expect 780.0 <= findings.total.members.value <= 850.0
+}
+
+// `ratio` is the tuned count's root mean square error as a multiple of an even split's, and `bias`
+// is its average error as a fraction of the truth.
+data Tuned { ratio: F64, bias: F64 }
+
+fn tuned_count(clubs: [Club], plan: [Int], repeats: Int) -> Tuned {
+  truth = F64(clubs.count(club => club.people is not none))
+  errors = repeat_survey(clubs, plan, [:even, :best_for_count], repeats)
+    .map(all => all.map(total => total.members.value / truth - 1.0))
+  squares = errors.map(all => all.sum(error => error * error))
+  Tuned { ratio: (squares[1] / squares[0]).sqrt(), bias: errors[1].sum() / F64(repeats) }
+}
+
+test "where every fifth club has closed, the tuned count is steady, and right on average" {
+  set_time_limit(120s)
+
+  (chance, plan) = each<(F64, List<Int>)>(
+    (0.99, [30, 30, 5]),
+    (0.95, List.filled(5, 10)),
+    (0.95, List.filled(5, 3)),
+    (0.95, [30, 30, 30, 30, 10]),
+  )
+
+  clubs = close_every(5, town_by_chance(List.filled(plan.size, chance), each(1, 2, 3)))
+  tuned = tuned_count(clubs, plan, 2000)
+  expect tuned.ratio <= 1.1 and tuned.bias.abs() <= 0.02
+}
+
+// No club of the town has closed, but this one list has further entries that all have.
+fn with_stale_list(chances: [F64], seed: u64, list: Str, entries: Size) -> List<Club> {
+  town_by_chance(chances, seed) + List.filled(entries, Club { lists: list, people: none })
+}
+
+test "one list's closed entries don't take away the gain from a list that has nearly everyone" {
+  set_time_limit(120s)
+
+  clubs = with_stale_list([0.97, 0.3], each(1, 2, 3), "b", 100)
+  expect tuned_count(clubs, [30, 60], 1000).ratio < 0.6
+}
