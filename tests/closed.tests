@@ -1,7 +1,7 @@
 // Tuning where entries have closed, which a few draws can easily miss.
 import multiframe { Survey, Weighting }
 import ./helpers { answer, draw_in_order, numbered }
-import ./towns { Club, close_every, repeat_survey, town_by_chance }
+import ./towns { Club, Coverage, Effort, close_every, repeat_survey, town_by_chance }
 
 // Lists of 1,000 entries have the same members, each of 10 people. Of 500 draws from the first,
 // `closed` have closed. The few from each of the others find none that has.
@@ -21,6 +21,21 @@ fn one_list_shows_closures(closed: Int, few: [Int]) -> Survey {
 test "three draws that find no closed entry don't outweigh 500 that find a fifth" {
   findings = one_list_shows_closures(100, [3]).estimate(each(:best_for_count, :best_for("people")))
   expect 780.0 <= findings.total.members.value <= 850.0
+}
+
+type Closed = Int where 25 <= it <= 400
+type Few = Int where 1 <= it <= 10
+
+test "however many have closed, a few lucky draws don't bring them back" (
+  closed: Closed,
+  few: [Few; 4],
+  others: Few,
+) {
+  survey = one_list_shows_closures(closed, few[..1 + others % 4])
+  for weighting in [Weighting.best_for_count, :best_for("people")] {
+    gone = 1000.0 - survey.estimate(weighting).total.members.value
+    expect (gone / F64(2 * closed) - 1.0).abs() <= 0.15
+  }
 }
 
 // `ratio` is the tuned count's root mean square error as a multiple of an even split's, and `bias`
@@ -48,6 +63,31 @@ test "where every fifth club has closed, the tuned count is steady, and right on
   clubs = close_every(5, town_by_chance(List.filled(plan.size, chance), each(1, 2, 3)))
   tuned = tuned_count(clubs, plan, 2000)
   expect tuned.ratio <= 1.1 and tuned.bias.abs() <= 0.02
+}
+
+type ListCount = Int where 2 <= it <= 8
+
+table Closures | nth: Int {
+  half         | 2
+  many         | 5
+  few          | 20
+  rare         | 100
+}
+
+test "however many clubs have closed and however like lists are sampled, tuning loses little" (
+  lists: ListCount,
+  coverage: Coverage,
+  closures: Closures,
+  efforts: [Effort; 8],
+  seed: u64,
+) {
+  set_time_limit(120s)
+
+  clubs = close_every(closures.nth, town_by_chance(List.filled(lists, coverage.chance), seed))
+  plan = efforts[..lists].map(effort => effort.draws)
+
+  // A few surveys are enough to clear most towns, but too noisy to fault one.
+  expect tuned_count(clubs, plan, 100).ratio <= 1.05 or tuned_count(clubs, plan, 3000).ratio <= 1.15
 }
 
 // No club of the town has closed, but this one list has further entries that all have.

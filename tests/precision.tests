@@ -1,7 +1,7 @@
 // Repeats a survey of one town many times, and measures how far its totals fall from the truth.
 import multiframe { Weighting }
 import random
-import ./towns { Club, new_survey, repeat_survey, run_round, town_by_chance }
+import ./towns { Club, Coverage, Effort, new_survey, repeat_survey, run_round, town_by_chance }
 
 // Larger clubs are in more lists.
 fn town() -> List<Club> {
@@ -112,21 +112,6 @@ test "tuning the count loses little where many lists nearly coincide" {
 }
 
 type ListCount = Int where 3 <= it <= 8
-
-table Coverage | chance: F64 {
-  sparse       | 0.3
-  half         | 0.5
-  most         | 0.8
-  nearly_all   | 0.95
-  all_but_few  | 0.99
-}
-
-table Effort | draws: Int {
-  least      | 2
-  few        | 5
-  several    | 10
-  many       | 30
-}
 
 // README.md has the losses that this leaves out, with two lists or with lists of unlike coverage.
 test "however many like lists there are and however they're sampled, tuning loses little" (

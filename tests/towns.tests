@@ -6,6 +6,21 @@ import ./helpers { answer }
 // `lists` has a letter for each of the club's entries, as in "ab". One with no people has closed.
 pub data Club { lists: Text, people: F64? }
 
+pub table Coverage | chance: F64 {
+  sparse       | 0.3
+  half         | 0.5
+  most         | 0.8
+  nearly_all   | 0.95
+  all_but_few  | 0.99
+}
+
+pub table Effort | draws: Int {
+  least      | 2
+  few        | 5
+  several    | 10
+  many       | 30
+}
+
 // Starts with 700 clubs, and keeps those that some list has. The lists a, b and so on take each
 // club independently, with these chances.
 pub fn town_by_chance(chances: [F64], seed: u64) -> List<Club> {
