@@ -2,6 +2,7 @@
 
 ## Open questions about the spec
 - **May a cut take the budget below what's spent?** The ticket allows a lower budget, and names only a negative one as refused. But the owner has settled that reopening is the only way to go over the budget, and the ticket doesn't lift that. So today such a cut is refused. If a sponsor cuts deeper, the nearest that I can give is what I've spent, which leaves nothing to draw with.
+- **Should tuning allow for closed entries in a survey that found none?** If they're all in one thinly sampled list, its draws often miss them, and the tuned count has had 1.3 times an even split's error. Such a sample looks just like one from a list that has nearly everyone, where tuning gains most, and those gains are to be kept. So today it doesn't, and README.md gives the loss.
 
 ## Rules that must always hold
 1. Nobody is counted double: for every overlap, the shares given to its lists add up to exactly one, and none is negative.
@@ -9,7 +10,7 @@
 3. Contradictory reports are flagged, and I get no totals until they're settled.
 4. No draw takes me over my budget.
 5. Every entry of a list has the same chance of being drawn, and none is drawn twice.
-6. Over many surveys, the total that I tune the shares for is steadier than with an even split where that split is poor, and only a little less steady where it's good, however many lists and answers there are. README.md gives the towns where it loses more. No single survey is sure to come out closer.
+6. Over many surveys, the total that I tune the shares for is steadier than with an even split where that split is poor, and only a little less steady where it's good, however many lists and answers there are, and also where entries have closed. README.md gives the towns where it loses more. No single survey is sure to come out closer.
 7. A cautious standard error is never below the usual one.
 8. A restored survey can't be told from the one that was saved, and every later release reads every earlier save.
 9. Whatever I restore or take in, each member is charged once, no entry is drawn twice, and contradictions block totals.

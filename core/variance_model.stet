@@ -88,6 +88,7 @@ pub fn VarianceModel.fit(sample: Sample, figure: Figure) -> VarianceModel {
 
 fn VarianceModel.fit_with(sample: Sample, figure: Figure, unseen: Unseen) -> VarianceModel {
   var model = VarianceModel.new(sample, figure)
+  if unseen is :plausible { model.allow_for_closed(sample.lists) }
   model.smooth(sample.lists, unseen)
   model.minimize()
   model
@@ -155,6 +156,22 @@ fn pool(sample: Sample, domain: Domain, shares: Shares, figure: Figure, unit: F6
   missable = domain.lists.map(list => sample.lists[list].expansion() - 1.0).min()
     else panic("a domain has a list")
   DomainModel { total, parts, missable }
+}
+
+// A list whose few draws missed its closed entries would look uniform, and get the most share just
+// when its estimate is too high. So the entries that the members found don't account for are taken
+// to have closed, at a rate between that of the list's own draws and that of all the lists' draws.
+fn VarianceModel.allow_for_closed(edit self, samples: [ListSample]) {
+  overall =
+    F64(samples.sum(sample => sample.ineligible)) / F64(samples.sum(sample => sample.screened()))
+  for at, sample in samples {
+    if sample.is_census() { continue }
+    edit list = @lists[at]
+    size = F64(sample.size)
+    own = F64(sample.ineligible) / F64(sample.screened())
+    closed = (size - list.open).clamp(size * min(own, overall), size * max(own, overall))
+    list.entries = list.open + closed
+  }
 }
 
 // Adds the imagined members. Their values are like those of the list's other members, each counted

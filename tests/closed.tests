@@ -101,3 +101,27 @@ test "one list's closed entries don't take away the gain from a list that has ne
   clubs = with_stale_list([0.97, 0.3], each(1, 2, 3), "b", 100)
   expect tuned_count(clubs, [30, 60], 1000).ratio < 0.6
 }
+
+test "where entries have closed, tuning the count does as README.md says" {
+  set_time_limit(120s)
+
+  (clubs, plan, ratio, bias) = each<(List<Club>, List<Int>, F64, F64)>(
+    (close_every(5, town_by_chance([0.99, 0.99, 0.99], 1)), [30, 30, 5], 0.73, 0.0),
+    (close_every(50, town_by_chance([0.99, 0.99, 0.99], 1)), [30, 30, 5], 0.98, 0.0),
+    (close_every(5, town_by_chance([0.5, 0.5, 0.5, 0.5], 1)), [30, 5, 2, 2], 0.89, -0.03),
+    (with_stale_list([0.97, 0.3], 1, "b", 100), [30, 60], 0.27, 0.0),
+    (with_stale_list([0.9, 0.9], 1, "a", 700), [100, 10], 0.83, -0.02),
+    (with_stale_list([0.95, 0.95, 0.95], 1, "c", 200), [30, 30, 5], 1.32, 0.05),
+  )
+
+  tuned = tuned_count(clubs, plan, 2000)
+  expect (tuned.ratio - ratio).abs() < 0.03 and (tuned.bias - bias).abs() < 0.01
+}
+
+test "where only a thin list has closed entries, shares by sampling rate beat an even split" {
+  clubs = with_stale_list([0.95, 0.95, 0.95], 1, "c", 200)
+  truth = F64(clubs.size - 200)
+  squares = repeat_survey(clubs, [30, 30, 5], [:even, :by_sampling_rate], 300)
+    .map(all => all.sum(total => (total.members.value - truth).powi(2)))
+  expect (squares[1] / squares[0]).sqrt() < 0.5
+}

@@ -7,18 +7,18 @@ import ./helpers { answer }
 pub data Club { lists: Text, people: F64? }
 
 pub table Coverage | chance: F64 {
-  sparse       | 0.3
-  half         | 0.5
-  most         | 0.8
-  nearly_all   | 0.95
-  all_but_few  | 0.99
+  sparse           | 0.3
+  half             | 0.5
+  most             | 0.8
+  nearly_all       | 0.95
+  all_but_few      | 0.99
 }
 
 pub table Effort | draws: Int {
-  least      | 2
-  few        | 5
-  several    | 10
-  many       | 30
+  least          | 2
+  few            | 5
+  several        | 10
+  many           | 30
 }
 
 // Starts with 700 clubs, and keeps those that some list has. The lists a, b and so on take each
