@@ -56,14 +56,14 @@ pub data Report {
 
 pub type Outcome =
   | answered(Report)
-  // The entry is this member, which wouldn't answer. That counts as `no_answer` unless the member
-  // reports at another of its draws.
+  // The entry is this member, which wouldn't answer. It's taken to be like the members that did in
+  // that list, unless it reports at another of its draws.
   | declined(Text)
   // The entry is a member that has answered or declined already, and it wasn't asked again.
   | same_as(Text)
   // The entry isn't part of the population, like a club that has closed. It counts as nobody.
   | ineligible
-  // Nothing was learned. The entries that did answer stand in for this one.
+  // Nothing was learned. The list's other draws stand in for this one, even the ineligible ones.
   | no_answer
 
 // Whether this outcome names the member that the row's draw led to.

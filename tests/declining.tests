@@ -107,7 +107,7 @@ fn surveyed(calls: [Call; 8], records_identity: Bool) -> Survey {
   survey
 }
 
-test "in plans and totals, a refusal counts as its member's report, or else as no answer" (
+test "where nothing has closed, a refusal counts as its member's report, or else as no answer" (
   calls: [Call; 8],
 ) {
   survey = surveyed(calls, true)
