@@ -34,6 +34,23 @@ test "with two lists, the best share is the one that Hartley's formula gives" {
   expect (best_shares(sample, :members)[2][0] - first / (first + second)).abs() <= 1e-6
 }
 
+test "a list's share rests on its members' answers, and not on its closed or declined draws" {
+  // Both lists have the same 80 members. Values that average 0 make closed entries harmless.
+  sample = Sample {
+    lists: [
+      ListSample { size: 100, answered: 8, ineligible: 4, declined: 12 },
+      ListSample { size: 80, answered: 8 },
+    ],
+    domains: [
+      domain_of([0, 1], [4, 8].map(count => List.filled_by(count, n => F64(n % 2 * 2 - 1)))),
+    ],
+  }
+
+  first = 1.0 / 4.0 - 1.0 / 80.0
+  second = 1.0 / 8.0 - 1.0 / 80.0
+  expect (best_shares(sample, :measure(0))[0][0] - second / (first + second)).abs() <= 1e-6
+}
+
 const domain_lists: List<List<Size>> = [[0], [1], [2], [0, 1], [0, 2], [1, 2], [0, 1, 2]]
 
 type Rate = Int where 1 <= it <= 10

@@ -42,9 +42,9 @@ test "however many have closed, a few lucky draws don't bring them back" (
 // is its average error as a fraction of the truth.
 data Tuned { ratio: F64, bias: F64 }
 
-fn tuned_count(clubs: [Club], plan: [Int], repeats: Int) -> Tuned {
+fn tuned_count(clubs: [Club], plan: [Int], repeats: Int, declining: F64 = 0.0) -> Tuned {
   truth = F64(clubs.count(club => club.people is not none))
-  errors = repeat_survey(clubs, plan, [:even, :best_for_count], repeats)
+  errors = repeat_survey(clubs, plan, [:even, :best_for_count], repeats, declining)
     .map(all => all.map(total => total.members.value / truth - 1.0))
   squares = errors.map(all => all.sum(error => error * error))
   Tuned { ratio: (squares[1] / squares[0]).sqrt(), bias: errors[1].sum() / F64(repeats) }
@@ -63,6 +63,16 @@ test "where every fifth club has closed, the tuned count is steady, and right on
   clubs = close_every(5, town_by_chance(List.filled(plan.size, chance), each(1, 2, 3)))
   tuned = tuned_count(clubs, plan, 2000)
   expect tuned.ratio <= 1.1 and tuned.bias.abs() <= 0.02
+}
+
+test "where half of the open clubs decline too, the tuned count is steady, and right on average" {
+  set_time_limit(120s)
+
+  (chance, plan) =
+    each<(F64, List<Int>)>((0.5, [60, 60, 60]), (0.95, [30, 30, 30]), (0.99, [200, 30]))
+  clubs = close_every(5, town_by_chance(List.filled(plan.size, chance), 1))
+  tuned = tuned_count(clubs, plan, 1000, declining: 0.5)
+  expect tuned.ratio <= 1.05 and tuned.bias.abs() <= 0.02
 }
 
 type ListCount = Int where 2 <= it <= 8
