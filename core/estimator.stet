@@ -59,13 +59,14 @@ pub fn Group.of_all(lists: [ListSample], domains: [WeightedDomain], has_errors: 
   var answers = lists.map(_ => List<Answer>())
   for at, weighted in domains {
     invariant answers.size == lists.size
+
+    // Each list has its answers from the domains so far, and the inner loop adds this one's.
     invariant every list, found in answers {
       identical(found[..], domains[..at].flat_map(done => done.answers(list)))
     }
 
     spec before = answers
     for slot, list in weighted.domain.lists {
-      invariant answers.size == lists.size
       invariant every other, found in answers {
         identical(
           found[..],
@@ -113,9 +114,7 @@ fn WeightedDomain.answers_at(self, slot: Size) -> List<Answer> {
   list = @domain.lists[slot]
   share = F64(@shares.parts[slot])
   var answers = List<Answer>()
-  for at, profile in @domain.reached[slot] {
-    invariant identical(answers[..], @slot_answers(slot, list)[..at])
-
+  for profile in @domain.reached[slot] {
     answers.push(Answer { share, entries: F64(profile.entries_in(list)), values: profile.values })
   }
 
@@ -150,7 +149,7 @@ fn expand(lists: [ListSample], terms: [List<F64>], has_errors: Bool) -> Estimate
 }
 
 // The standard error of one list's part of a total. An answer that has no term counts as 0, since
-// it's from outside these domains.
+// it's from outside the group.
 fn list_error(list: ListSample, terms: [F64]) -> F64 {
   require list.has_standard_error()
 
