@@ -1,6 +1,7 @@
 import multiframe { Outcome, Problem, Report, SourceList, Standing, Survey }
 import ./helpers {
-  answer, chess, choir, draw_in_order, has_usual_totals, poets, readme_draws, readme_lists,
+  answer, chess, choir, draw_in_order, has_usual_totals, numbered, poets, readme_draws,
+  readme_lists,
 }
 
 // A copy of the survey, with these outcomes recorded in this order.
@@ -62,6 +63,15 @@ test "a contradiction is a conflict, and a later return doesn't undo its settlem
   mine.settle(chess_report(24.0))
   mine.take_in(first, worked(first, [(3, poets())]))
   expect mine.conflicts().is_empty() and has_usual_totals(mine)
+}
+
+test "conflicts that are taken in come after mine, in the order that they were recorded" {
+  var start = Survey.new([numbered("a", 3, 1)], 100)
+  _ = draw_in_order(edit start, [3])
+  var mine = worked(start, [(2, answer("z", []))])
+  mine.take_in(start, worked(start, [(1, answer("y", [])), (0, answer("x", []))]))
+  expect mine.conflicts().map(conflict => conflict.members()) == [["z"], ["y"], ["x"]]
+  expect Survey.restore(mine.save()).conflicts() == mine.conflicts()
 }
 
 test "a report of -0.0 agrees with one of 0.0, as it does when it's recorded" {
