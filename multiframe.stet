@@ -278,7 +278,7 @@ fn Survey.divide(self, amount: Int, variances: [F64]) -> List<Int> fails Problem
 
     strata.push(Stratum {
       size: source.urn.entries.size,
-      taken: @sample_of(list).usable_answers() + @count_standing(list, :waiting),
+      taken: @draws_in_hand(list),
       left: source.urn.left(),
       cost: source.cost,
       variance: variances[list],
@@ -288,6 +288,16 @@ fn Survey.divide(self, amount: Int, variances: [F64]) -> List<Int> fails Problem
   needed = least_amount(strata)
   if amount < needed { fail :amount_too_small(needed) }
   allocate(strata, amount)
+}
+
+// What a plan takes a list's sample so far to be. A list with no stand-in has to start again,
+// however many of its entries were found to have closed.
+fn Survey.draws_in_hand(self, list: Size) -> Size {
+  claim (result > 0) == @has_or_awaits_answer(list)
+
+  sample = @sample_of(list)
+  recorded = if sample.has_stand_in() { sample.measured() } else { 0 }
+  recorded + @count_standing(list, :waiting)
 }
 
 // Draws `counts[i]` more entries from list i, and charges for them. Each draw uses the next of the
@@ -640,7 +650,7 @@ fn Survey.finished_sample(self) -> Sample fails Problem {
   var lists = List<ListSample>()
   for list, source in @sources {
     sample = @sample_of(list)
-    if sample.usable_answers() == 0 and sample.size > 0 { fail :no_answers(source.name) }
+    if sample.size > 0 and not sample.has_stand_in() { fail :no_answers(source.name) }
     lists.push(sample)
   }
 
@@ -649,14 +659,13 @@ fn Survey.finished_sample(self) -> Sample fails Problem {
 
 fn Survey.sample_of(self, list: Size) -> ListSample {
   claim result.size == @sources[list].urn.entries.size
-  claim (result.usable_answers() > 0) == @has_answer(list)
+  claim result.has_stand_in() == @has_answer(list)
 
-  ineligible = @count_standing(list, :ineligible)
   ListSample {
     size: @sources[list].urn.entries.size,
-    answered: @count_standing(list, :answered) + ineligible,
-    ineligible,
+    answered: @count_standing(list, :answered),
     declined: @count_standing(list, :declined),
+    ineligible: @count_standing(list, :ineligible),
   }
 }
 

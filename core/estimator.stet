@@ -148,8 +148,8 @@ fn expand(lists: [ListSample], terms: [List<F64>], has_errors: Bool) -> Estimate
   Estimate { value, standard_error: if has_errors { error } else { none } }
 }
 
-// The standard error of one list's part of a total. An answer that has no term counts as 0, since
-// it's from outside the group.
+// The standard error of one list's part of a total. A stand-in that has no term counts as 0, since
+// it's ineligible or from outside the group.
 fn list_error(list: ListSample, terms: [F64]) -> F64 {
   require list.has_standard_error()
 
@@ -160,32 +160,34 @@ fn list_error(list: ListSample, terms: [F64]) -> F64 {
   for term in terms { unit = max(unit, term.abs()) }
   if unit == 0.0 { return 0.0 }
 
-  // Unless some entries have closed and some members declined, the answers are a simple random
-  // sample of the entries.
-  is_simple = list.ineligible == 0 or list.declined == 0
-  answers = if is_simple { list.answered } else { list.reported() }
-  mean = math.sum_of(terms, term => term / unit) / F64(answers)
-  zeros = F64(answers - terms.size)
+  stand_ins = list.stand_ins()
+  mean = math.sum_of(terms, term => term / unit) / F64(stand_ins)
+  zeros = F64(stand_ins - terms.size)
   squares = math.sum_of(terms, term => (term / unit - mean).powi(2)) + zeros * mean.powi(2)
-  variance = if is_simple {
-    list.variance_factor(answers) * squares / F64(answers - 1)
+
+  // If nobody declined or nothing has closed, the stand-ins are a simple random sample of the
+  // entries. The formula for two phases can't serve there. It needs two answered draws, which the
+  // first kind of list may lack. In the second it would round differently, and a declined draw has
+  // to count exactly as one with no answer does.
+  variance = if list.declined == 0 or list.ineligible == 0 {
+    list.variance_factor(stand_ins) * squares / F64(stand_ins - 1)
   } else {
-    two_phase_variance(list, mean, squares / F64(answers - 1))
+    two_phase_variance(list, mean, squares / F64(stand_ins - 1))
   }
 
   unit * variance.sqrt()
 }
 
-// The screened draws are a sample of the entries, and the reports, whose terms have this mean and
-// variance, are a sample of the draws that led to members. Each of those adds its own variance.
+// The screened draws are a sample of the entries, and the answered ones, whose terms have this mean
+// and variance, are a sample of the eligible ones. Each of those adds its own variance.
 fn two_phase_variance(list: ListSample, mean: F64, variance: F64) -> F64 {
   screened = F64(list.screened())
-  open = F64(list.reported() + list.declined)
+  eligible = F64(list.eligible())
 
   // These would be the screened draws' squared deviations, on average, had nobody declined. The
-  // square of the reports' mean is too high by that mean's own variance.
-  squared_mean = mean.powi(2) - variance * F64(list.declined) / (F64(list.reported()) * open)
-  squares = (open - 1.0) * variance + open * F64(list.ineligible) / screened * squared_mean
+  // square of the answers' mean is too high by that mean's own variance.
+  squared_mean = mean.powi(2) - variance * F64(list.declined) / (F64(list.answered) * eligible)
+  squares = (eligible - 1.0) * variance + eligible * F64(list.ineligible) / screened * squared_mean
 
   list.variance_factor(list.screened()) * squares / (screened - 1.0)
     + list.declining_factor() * variance
@@ -198,9 +200,10 @@ pub fn Group.cautious_error(self, usual: F64) -> F64 {
   var allowance = 0.0
   for at, list in @lists {
     if list.is_census() { continue }
-    mean = math.sum(terms[at]) / F64(list.answered)
+    measured = list.measured()
+    mean = math.sum(terms[at]) / F64(measured)
     farthest = max(mean, @most[at] - mean)
-    allowance += list.variance_factor(list.answered) * farthest.powi(2) / F64(list.answered - 1)
+    allowance += list.variance_factor(measured) * farthest.powi(2) / F64(measured - 1)
   }
 
   (usual * usual + allowance).sqrt()

@@ -6,9 +6,9 @@ import ./profiles { Profile, Profiles }
 
 pub data Sample { lists: List<ListSample>, domains: List<Domain> }
 
-// `answered` includes the entries that were found to be ineligible, and leaves out the `declined`,
-// whose members exist but have no report.
-pub data ListSample { size: Size, answered: Size, ineligible: Size = 0, declined: Size = 0 }
+// A list's size, and how many of its draws have each of these standings, just as `ListState` counts
+// them. README.md's formulas call them N, a, d and c.
+pub data ListSample { size: Size, answered: Size, declined: Size = 0, ineligible: Size = 0 }
 
 // `reached[i]` has a profile for each draw from `lists[i]`. `seen` counts each member only once.
 pub data Domain { lists: List<Size>, reached: List<List<Profile>>, seen: Size }
@@ -23,34 +23,40 @@ pub fn Figure.value_in(self, values: [F64]) -> F64 {
   }
 }
 
-// Whether every entry has answered, so that the list has no sampling error.
-pub fn ListSample.is_census(self) -> Bool { @answered == @size }
+// The draws that showed whether their entry is a member's: a + d + c.
+pub fn ListSample.screened(self) -> Int { @answered + @declined + @ineligible }
 
-// The draws that showed whether their entry is a member's.
-pub fn ListSample.screened(self) -> Int { @answered + @declined }
+// The draws that led to a member: a + d.
+pub fn ListSample.eligible(self) -> Int { @answered + @declined }
 
-// The draws that led to a member with a report.
-pub fn ListSample.reported(self) -> Int { @answered - @ineligible }
+// The draws whose values are known, since an ineligible entry's are 0: a + c, or README.md's n.
+pub fn ListSample.measured(self) -> Size { @answered + @ineligible }
 
-// Closed entries can't stand in for members that declined, so they only count beside a report.
-pub fn ListSample.usable_answers(self) -> Size {
-  if @declined > 0 and @reported() == 0 { 0 } else { @answered }
+// Whether every entry's values are known, so that the list has no sampling error.
+pub fn ListSample.is_census(self) -> Bool { @measured() == @size }
+
+// The draws that stand in for the entries whose values aren't known. Once a member has declined,
+// only the answered ones can, since a closed entry says nothing of what members are like.
+pub fn ListSample.stand_ins(self) -> Size {
+  if @declined == 0 { @measured() } else { @answered }
 }
 
-// A list with one answer to stand for several entries can't show how much they vary.
-pub fn ListSample.has_standard_error(self) -> Bool {
-  @is_census() or (if @declined > 0 { @reported() } else { @answered }) >= 2
-}
+// Whether the list has what a total needs from it.
+pub fn ListSample.has_stand_in(self) -> Bool { @stand_ins() >= 1 }
+
+// One draw that stands in for several entries can't show how much they vary.
+pub fn ListSample.has_standard_error(self) -> Bool { @is_census() or @stand_ins() >= 2 }
 
 // How many entries each of this many draws stands for, if they're a simple random sample.
 pub fn ListSample.entries_per(self, draws: Int) -> F64 {
   if draws == @size { 1.0 } else { F64(@size) / F64(draws) }
 }
 
-// How many entries each report stands for, including its part of the members that declined.
+// How many entries each stand-in stands for: N / (a + d + c) × (a + d) / a.
 pub fn ListSample.expansion(self) -> F64 {
-  if @declined == 0 { return @entries_per(@answered) }
-  F64(@size) * F64(@reported() + @declined) / (F64(@screened()) * F64(@reported()))
+  // The second factor is 1 here, but would be 0 / 0 if every draw found a closed entry.
+  if @declined == 0 { return @entries_per(@screened()) }
+  F64(@size) * F64(@eligible()) / (F64(@screened()) * F64(@answered))
 }
 
 // The variance of a total from a simple random sample of this many draws, for each unit of variance
@@ -60,9 +66,9 @@ pub fn ListSample.variance_factor(self, draws: Int) -> F64 {
 }
 
 // What it adds to a total's variance that some members declined, for each unit of variance among
-// the entries that haven't closed.
+// the eligible entries.
 pub fn ListSample.declining_factor(self) -> F64 {
-  if @declined == 0 { 0.0 } else { @entries_per(@screened()) * @expansion() * F64(@declined) }
+  @entries_per(@screened()) * @expansion() * F64(@declined)
 }
 
 // Returns the domains that were seen, those with the fewest lists first. The reports must have no

@@ -76,8 +76,8 @@ pub fn variances_for_planning(sample: Sample, figure: Figure, open: [Int]) -> Li
 
   List.filled_by(variances.size, list => {
     relative = variances[list] / total * F64(open.size)
-    answered = F64(sample.lists[list].answered)
-    (answered * relative + 1.0) / (answered + 1.0)
+    measured = F64(sample.lists[list].measured())
+    (measured * relative + 1.0) / (measured + 1.0)
   })
 }
 

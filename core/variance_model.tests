@@ -38,7 +38,7 @@ test "a list's share rests on its members' answers, and not on its closed or dec
   // Both lists have the same 80 members. Values that average 0 make closed entries harmless.
   sample = Sample {
     lists: [
-      ListSample { size: 100, answered: 8, ineligible: 4, declined: 12 },
+      ListSample { size: 100, answered: 4, declined: 12, ineligible: 4 },
       ListSample { size: 80, answered: 8 },
     ],
     domains: [

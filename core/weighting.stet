@@ -29,4 +29,6 @@ pub fn shares_by_sampling_rate(sample: Sample) -> List<Shares> {
   })
 }
 
-fn sampling_odds(list: ListSample) -> F64 { F64(list.answered) / F64(list.size - list.answered) }
+fn sampling_odds(list: ListSample) -> F64 {
+  F64(list.measured()) / F64(list.size - list.measured())
+}
