@@ -23,7 +23,7 @@ import ./core/profiles {
 import ./core/sample { Figure, ListSample, Sample, group_by_domain }
 import ./core/shares { Shares }
 import ./core/urn { Urn, is_random_number }
-import ./core/variance_model { VarianceModel, variances_for_planning }
+import ./core/tuning/variance_model { VarianceModel, variances_for_planning }
 import ./core/weighting as weightings { even_shares, shares_by_sampling_rate }
 
 pub type Conflict = conflicts.Conflict

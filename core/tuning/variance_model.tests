@@ -1,5 +1,5 @@
-import ./profiles { Profile }
-import ./sample { ListSample }
+import ../profiles { Profile }
+import ../sample { Domain }
 
 // `values[i]` are the values of the members that were drawn from `lists[i]`.
 fn domain_of(lists: [Size], values: [List<F64>]) -> Domain {
@@ -10,9 +10,11 @@ fn domain_of(lists: [Size], values: [List<F64>]) -> Domain {
   }
 }
 
-// There's no smoothing here, so that the answers can be compared with theory.
+// No members are imagined here, so that the answers can be compared with theory.
 fn best_shares(sample: Sample, figure: Figure) -> List<List<F64>> {
-  var model = VarianceModel.new(sample, figure)
+  pool = Pool.of(sample, figure)
+  nobody = sample.lists.map(_ => Imagined {})
+  var model = VarianceModel.new(sample.lists, pool, pool.entries_as_found(), nobody)
   model.minimize()
   model.shares().map(shares => shares.parts.map(part => F64(part)))
 }
