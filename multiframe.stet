@@ -23,7 +23,7 @@ import ./core/profiles {
 import ./core/sample { Figure, ListSample, Sample, group_by_domain }
 import ./core/shares { Shares }
 import ./core/urn { Urn, is_random_number }
-import ./core/tuning/variance_model { VarianceModel, variances_for_planning }
+import ./core/tuning { tuned_shares, variances_for_planning }
 import ./core/weighting as weightings { even_shares, shares_by_sampling_rate }
 
 pub type Conflict = conflicts.Conflict
@@ -256,8 +256,9 @@ pub fn Survey.plan_from_findings(self, amount: Int, measure: Str? = none) -> Lis
   claim succeeds == (@is_finished() and not is_mistaken and 0 <= amount <= @remaining())
 
   figure = if measure is some(name) { @figure_named(name) } else { Figure.members }
-  open = List.filled_by(@sources.size, list => list).filter(list => @sources[list].urn.left() > 0)
-  @divide(amount, variances_for_planning(@finished_sample(), figure, open))
+  drawable =
+    List.filled_by(@sources.size, list => list).filter(list => @sources[list].urn.left() > 0)
+  @divide(amount, variances_for_planning(@finished_sample(), figure, drawable))
 }
 
 fn Survey.divide(self, amount: Int, variances: [F64]) -> List<Int> fails Problem {
@@ -626,8 +627,8 @@ fn Survey.weigh(self, finished: Sample, weighting: Weighting) -> List<WeightedDo
 
 fn Survey.shares_for(self, finished: Sample, weighting: Weighting) -> List<Shares> fails Problem {
   match weighting {
-    :best_for_count => VarianceModel.fit(finished, :members).shares()
-    :best_for(measure) => VarianceModel.fit(finished, @figure_named(measure)).shares()
+    :best_for_count => tuned_shares(finished, :members)
+    :best_for(measure) => tuned_shares(finished, @figure_named(measure))
     :by_sampling_rate => shares_by_sampling_rate(finished)
     :even => even_shares(finished)
   }

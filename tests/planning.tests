@@ -133,7 +133,7 @@ test "a list with nothing left to draw has no say in how the other lists are pla
 ) {
   // The largest value is a power of two, with the finished list or without it, so that rounding
   // can't break a tie in two ways.
-  open = List.filled_by(3, at => {
+  drawable = List.filled_by(3, at => {
     var values = pilots[at][fewer[at]..].map<F64?>(value => F64(value))
     if at == 0 { values.push(128.0) }
     (200 + 100 * at, values)
@@ -142,7 +142,7 @@ test "a list with nothing left to draw has no say in how the other lists are pla
   var finished = exponents[..finished_size].map<F64?>(exponent => F64.ldexp(1.0, exponent))
   if is_silent and finished_size > 0 { finished.push(none) }
 
-  with_finished = after_answers(open + [(Int(finished.size), finished)][..])
+  with_finished = after_answers(drawable + [(Int(finished.size), finished)][..])
   expect with_finished.plan_from_findings(amount, "people")[..3]
-    == after_answers(open).plan_from_findings(amount, "people")
+    == after_answers(drawable).plan_from_findings(amount, "people")
 }

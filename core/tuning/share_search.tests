@@ -1,5 +1,7 @@
 import ../profiles { Profile }
-import ../sample { Domain }
+import ../sample { Domain, Figure, ListSample, Sample }
+import ./imagined { Imagined }
+import ./pool { Pool }
 
 // `values[i]` are the values of the members that were drawn from `lists[i]`.
 fn domain_of(lists: [Size], values: [List<F64>]) -> Domain {
@@ -15,7 +17,7 @@ fn best_shares(sample: Sample, figure: Figure) -> List<List<F64>> {
   pool = Pool.of(sample, figure)
   nobody = sample.lists.map(_ => Imagined {})
   var model = VarianceModel.new(sample.lists, pool, pool.entries_as_found(), nobody)
-  model.minimize()
+  minimize(edit model)
   model.shares().map(shares => shares.parts.map(part => F64(part)))
 }
 
