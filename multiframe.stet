@@ -3,7 +3,7 @@
 
 pub module
 
-part reading_back, saving, taking_in
+part setting_up, spending, reading_back, saving, taking_in
 
 import json { Json }
 import ./core/allocation { Stratum, allocate, least_amount }
@@ -122,10 +122,6 @@ pub type Survey {
 
 type Source { name: Text, cost: Money, urn: Urn }
 
-spec fn Source.is_untouched_copy_of(self, list: SourceList) -> Bool {
-  @name == list.name and @cost == list.cost and @urn.entries == list.entries and @urn.drawn == 0
-}
-
 spec fn keeps_lists(before: [Source], after: [Source]) -> Bool {
   after.size == before.size and every list, source in before {
     after[list].name == source.name
@@ -135,6 +131,12 @@ spec fn keeps_lists(before: [Source], after: [Source]) -> Bool {
 }
 
 spec fn Source.gave(self, row: Row) -> Bool { @urn.has_given(row.entry) and row.cost == @cost }
+
+// Any refund may have been spent, or cut from the budget, and then taken back. But some draw is
+// always charged, so no round or cut leaves a budget that wouldn't pay for the cheapest one.
+fn covers_a_draw(budget: Money, rows: [Row]) -> Bool {
+  rows.is_empty() or rows.any(row => row.cost <= budget)
+}
 
 // Whether there's a count for each list, and the list has that many entries left.
 spec fn are_available(sources: [Source], counts: [Int]) -> Bool {
@@ -154,73 +156,6 @@ spec fn make_full_use_of(sources: [Source], counts: [Int], amount: Int) -> Bool 
 spec fn price_of(sources: [Source], counts: [Int]) -> Int {
   range_list(0, counts.size)
     .sum(list => (counts.get(list) else 0) * (sources.get(list)?.cost else 0))
-}
-
-// `measures` names the numbers that each member is asked for. Members are counted in any case.
-pub fn Survey.new(lists: [SourceList], budget: Int, measures: [Text] = []) -> Survey fails Problem {
-  claim if succeeds { result.remaining() == budget and result.spent() == 0 }
-  claim if succeeds {
-    result.sources.size == lists.size and result.measures == measures
-  }
-
-  claim if succeeds {
-    every at, source in result.sources { source.is_untouched_copy_of(lists[at]) }
-  }
-
-  // Only a repeated name, a negative amount or a cost that can't be added up is refused.
-  claim succeeds
-    == (budget >= 0
-      and measures.all_distinct(measure => measure)
-      and lists.all_distinct(list => list.name)
-      and lists.all(list => list.cost >= 0 and list.entries.all_distinct(entry => entry))
-      and lists.sum(list => list.cost * list.entries.size) <= Int.max_value())
-
-  if first_repeat(measures) is some(name) { fail :repeated_measure(name) }
-  if first_repeat(lists.map(list => list.name)) is some(name) { fail :repeated_list(name) }
-
-  var sources = List<Source>(), census_cost = 0
-  for list in lists {
-    if first_repeat(list.entries) is some(entry) { fail :repeated_entry(list.name, entry) }
-    cost = money(list.cost)
-
-    // No later sum of costs can overflow, since it's a part of this one.
-    list_cost = cost.checked_mul(list.entries.size) else fail :costs_too_large
-    census_cost = census_cost.checked_add(list_cost) else fail :costs_too_large
-    sources.push(Source { name: list.name, cost, urn: Urn.new(list.entries) })
-  }
-
-  Survey { budget: money(budget), measures, sources, ledger: Ledger.new(), profiles: Map() }
-}
-
-// What has been charged so far. A draw is charged as soon as it's made.
-pub fn Survey.spent(self) -> Int {
-  claim result == @ledger.rows.sum(row => if row.status is :repeat(_) { 0 } else { row.cost })
-
-  @ledger.spent
-}
-
-// This is negative only if `reopen` has taken back a refund that was spent, or cut from the budget.
-pub fn Survey.remaining(self) -> Int {
-  claim result + @ledger.spent == @budget
-
-  @budget - @spent()
-}
-
-// Replaces the budget with this whole amount. A cut can't go below what has been spent.
-pub fn Survey.set_budget(edit self, amount: Int) fails Problem {
-  claim if succeeds {
-    @budget() == amount and @remaining() == amount - old @spent()
-  }
-
-  claim identical(self, Survey { ..old self, budget: @budget })
-
-  // The same budget or a higher one is accepted even if it leaves a debt.
-  claim succeeds == (amount >= 0 and (amount >= old @budget or amount >= old @spent()))
-
-  budget = money(amount)
-  least = min(@budget, @spent())
-  if budget < least { fail :budget_too_small(least) }
-  @budget = budget
 }
 
 // Divides an amount among the lists by their sizes and costs, and returns how many more entries to
@@ -710,32 +645,12 @@ fn Survey.cost_of(self, counts: [Int]) -> Int fails Problem {
   total
 }
 
-fn Survey.check_affordable(self, amount: Int) fails Problem {
-  if amount > @remaining() { fail :over_budget(amount, @remaining()) }
-}
-
 fn Survey.draw_with_id(self, id: Size) -> Draw {
   row = @ledger.rows[id]
   Draw { id, list: @sources[row.list].name, entry: row.entry }
 }
 
-fn money(amount: Int) -> Money fails Problem { Money.of(amount) else fail :negative_amount(amount) }
-
 // Without this, all the members whose identity was left out would be taken for one.
 fn check_identity(member: Str) fails Problem {
   if member.is_blank() { fail :blank_member }
-}
-
-fn first_repeat(names: [Text]) -> Text? {
-  claim (result is none) == names.all_distinct(name => name)
-
-  var seen = Set<Str>()
-  for at, name in names {
-    invariant every other: Text { seen.has(other) == names[..at].has(other) }
-
-    if seen.has(name) { return name }
-    seen.add(name)
-  }
-
-  none
 }

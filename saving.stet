@@ -192,12 +192,6 @@ spec fn keeps_order(before: [Source], after: [Source]) -> Bool {
   }
 }
 
-// Any refund may have been spent, or cut from the budget, and then taken back. But some draw is
-// always charged, so no round or cut leaves a budget that wouldn't pay for the cheapest one.
-fn covers_a_draw(budget: Money, rows: [Row]) -> Bool {
-  rows.is_empty() or rows.any(row => row.cost <= budget)
-}
-
 // Whether a member could have these reports, in a survey with this many lists and measures.
 fn are_sound(versions: [Profile], list_count: Size, measure_count: Size) -> Bool {
   claim if result {
