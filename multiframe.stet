@@ -1,9 +1,10 @@
 // Samples from overlapping lists whose shared members are only discovered on contact, and combines
-// the findings so that nobody is counted double.
+// the findings so that nobody is counted double. This file has what a survey holds, and the rules
+// that every call keeps. The calls are in its parts.
 
 pub module
 
-part setting_up, spending, planning, drawing, recording, settling
+part setting_up, spending, planning, drawing, recording, settling, standings, estimating
 part reading_back, saving, taking_in
 
 import json { Json }
@@ -23,8 +24,8 @@ import ./core/profiles {
 }
 import ./core/sample { Figure, ListSample, Sample, group_by_domain }
 import ./core/shares { Shares }
-import ./core/urn { Urn, is_random_number }
 import ./core/tuning { tuned_shares, variances_for_planning }
+import ./core/urn { Urn, is_random_number }
 import ./core/weighting as weightings { even_shares, shares_by_sampling_rate }
 
 pub type Conflict = conflicts.Conflict
@@ -130,101 +131,4 @@ fn covers_a_draw(budget: Money, rows: [Row]) -> Bool {
   rows.is_empty() or rows.any(row => row.cost <= budget)
 }
 
-// Once a draw has led to a member, only a member's report will do, since a closed entry says
-// nothing of what members are like.
-spec fn Survey.has_answer(self, list: Int) -> Bool {
-  if @ledger.rows.any(row => row.list == list and row.member() is not none) {
-    @ledger.rows.any(
-      row => row.list == list and row.member() is some(member) and @profiles.has(member)
-    )
-  } else {
-    @ledger.rows.any(row => row.list == list and row.status is :ineligible)
-  }
-}
-
 spec fn Survey.times_drawn(self, list: Int) -> Int { @ledger.rows.count(row => row.list == list) }
-
-// Whether every draw is recorded, no reports conflict, and each list with entries has an answer.
-spec fn Survey.is_finished(self) -> Bool {
-  @ledger.rows.all(row => row.status is not :waiting)
-    and @is_consistent()
-    and every list, source in @sources { source.urn.entries.is_empty() or @has_answer(list) }
-}
-
-// Combines the findings. Every draw has to be recorded first, and every conflict settled.
-pub fn Survey.estimate(self, weighting: Weighting) -> Findings fails Problem {
-  claim if succeeds { @conflicts().is_empty() }
-
-  // No total rests on a missing report, or on reports that can't all be true.
-  claim if succeeds { @is_finished() }
-
-  // Nothing else stands in the way of totals, but a mistaken measure or an overflow.
-  spec is_mistaken = weighting is :best_for(measure) and not @measures.has(measure)
-  claim if @is_finished() and not is_mistaken { succeeds or fails :values_too_large(_) }
-  claim if @is_finished() and is_mistaken { fails :unknown_measure(_) }
-
-  // The shares that are reported are the ones that the totals were weighted by.
-  claim if succeeds {
-    sample = @finished_sample()
-    names = @sources.map(source => source.name)
-    reports_true_shares(result, @weigh(sample, weighting), sample.lists, names, @measures)
-  }
-
-  finished = @finished_sample()
-  weighted = @weigh(finished, weighting)
-  summarize(@sources.map(source => source.name), @measures, finished.lists, weighted)
-}
-
-fn Survey.weigh(self, finished: Sample, weighting: Weighting) -> List<WeightedDomain>
-    fails Problem {
-  chosen = @shares_for(finished, weighting)
-  List.filled_by(chosen.size, at => WeightedDomain {
-    domain: finished.domains[at],
-    shares: chosen[at],
-  })
-}
-
-fn Survey.shares_for(self, finished: Sample, weighting: Weighting) -> List<Shares> fails Problem {
-  match weighting {
-    :best_for_count => tuned_shares(finished, :members)
-    :best_for(measure) => tuned_shares(finished, @figure_named(measure))
-    :by_sampling_rate => shares_by_sampling_rate(finished)
-    :even => even_shares(finished)
-  }
-}
-
-fn Survey.figure_named(self, measure: Str) -> Figure fails Problem {
-  claim if succeeds { result is :measure(at) and @measures.get(at) == measure }
-
-  :measure(@measures.find(measure) else fail :unknown_measure(measure))
-}
-
-fn Survey.finished_sample(self) -> Sample fails Problem {
-  claim succeeds == @is_finished()
-
-  unsettled = @conflicts()
-  if not unsettled.is_empty() { fail :unsettled(unsettled) }
-  waiting = @ledger.rows.count(row => row.status is :waiting)
-  if waiting > 0 { fail :draws_waiting(waiting) }
-
-  var lists = List<ListSample>()
-  for list, source in @sources {
-    sample = @sample_of(list)
-    if sample.size > 0 and not sample.has_stand_in() { fail :no_answers(source.name) }
-    lists.push(sample)
-  }
-
-  Sample { lists, domains: group_by_domain(@ledger.rows, @profiles) }
-}
-
-fn Survey.sample_of(self, list: Size) -> ListSample {
-  claim result.size == @sources[list].urn.entries.size
-  claim result.has_stand_in() == @has_answer(list)
-
-  ListSample {
-    size: @sources[list].urn.entries.size,
-    answered: @count_standing(list, :answered),
-    declined: @count_standing(list, :declined),
-    ineligible: @count_standing(list, :ineligible),
-  }
-}

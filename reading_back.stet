@@ -2,9 +2,6 @@
 
 part of multiframe
 
-// A member's draws all stand as `answered` once it has a report, and as `declined` until then.
-pub type Standing = waiting | no_answer | ineligible | declined | answered
-
 // A draw, and what has come of it. `charge` is its list's cost, or 0 while it's refunded.
 pub data DrawState {
   id: Int,
@@ -61,17 +58,4 @@ pub fn Survey.lists(self) -> List<ListState> {
     answered: @count_standing(list, :answered),
     charge: @ledger.rows.sum(row => if row.list == list { row.charge() } else { 0 }),
   })
-}
-
-fn Survey.count_standing(self, list: Size, standing: Standing) -> Int {
-  @ledger.rows.count(row => row.list == list and @standing_of(row) == standing)
-}
-
-fn Survey.standing_of(self, row: Row) -> Standing {
-  match row.status {
-    :waiting => :waiting
-    :no_answer => :no_answer
-    :ineligible => :ineligible
-    :contact(member) | :repeat(member) => if @profiles.has(member) { :answered } else { :declined }
-  }
 }
