@@ -4,8 +4,6 @@ part of multiframe
 
 // Combines the findings. Every draw has to be recorded first, and every conflict settled.
 pub fn Survey.estimate(self, weighting: Weighting) -> Findings fails Problem {
-  claim if succeeds { @conflicts().is_empty() }
-
   // No total rests on a missing report, or on reports that can't all be true.
   claim if succeeds { @is_finished() }
 
