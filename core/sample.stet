@@ -30,14 +30,14 @@ pub fn ListSample.screened(self) -> Int { @answered + @declined + @ineligible }
 pub fn ListSample.eligible(self) -> Int { @answered + @declined }
 
 // The draws whose values are known, since an ineligible entry's are 0: a + c, or README.md's n.
-pub fn ListSample.measured(self) -> Size { @answered + @ineligible }
+pub fn ListSample.measured(self) -> Int { @answered + @ineligible }
 
 // Whether every entry's values are known, so that the list has no sampling error.
 pub fn ListSample.is_census(self) -> Bool { @measured() == @size }
 
 // The draws that stand in for the entries whose values aren't known. Once a member has declined,
 // only the answered ones can, since a closed entry says nothing of what members are like.
-pub fn ListSample.stand_ins(self) -> Size {
+pub fn ListSample.stand_ins(self) -> Int {
   if @declined == 0 { @measured() } else { @answered }
 }
 
