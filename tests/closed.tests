@@ -1,7 +1,8 @@
 // Tuning where entries have closed, which a few draws can easily miss.
 import multiframe { Survey, Weighting }
 import ./helpers { answer, draw_in_order, numbered }
-import ./towns { Club, Coverage, Effort, close_every, repeat_survey, town_by_chance }
+import ./towns { Club, Coverage, Effort, close_every, town_by_chance }
+import ./trials { repeat_survey, try_tuning }
 
 // Lists of 1,000 entries have the same members, each of 10 people. Of 500 draws from the first,
 // `closed` have closed. The few from each of the others find none that has.
@@ -38,18 +39,6 @@ test "however many have closed, a few lucky draws don't bring them back" (
   }
 }
 
-// `ratio` is the tuned count's root mean square error as a multiple of an even split's, and `bias`
-// is its average error as a fraction of the truth.
-data Tuned { ratio: F64, bias: F64 }
-
-fn tuned_count(clubs: [Club], plan: [Int], repeats: Int, declining: F64 = 0.0) -> Tuned {
-  truth = F64(clubs.count(club => club.people is not none))
-  errors = repeat_survey(clubs, plan, [:even, :best_for_count], repeats, declining)
-    .map(all => all.map(total => total.members.value / truth - 1.0))
-  squares = errors.map(all => all.sum(error => error * error))
-  Tuned { ratio: (squares[1] / squares[0]).sqrt(), bias: errors[1].sum() / F64(repeats) }
-}
-
 test "where every fifth club has closed, the tuned count is steady, and right on average" {
   set_time_limit(120s)
 
@@ -61,8 +50,9 @@ test "where every fifth club has closed, the tuned count is steady, and right on
   )
 
   clubs = close_every(5, town_by_chance(List.filled(plan.size, chance), each(1, 2, 3)))
-  tuned = tuned_count(clubs, plan, 2000)
-  expect tuned.ratio <= 1.1 and tuned.bias.abs() <= 0.02
+  trial = try_tuning([:count], clubs, plan, 2000)
+  expect trial.tuned_ratio(:count) <= 1.1
+  expect trial.bias(:count, :best_for_count).abs() <= 0.02
 }
 
 test "where half of the open clubs decline too, the tuned count is steady, and right on average" {
@@ -71,8 +61,9 @@ test "where half of the open clubs decline too, the tuned count is steady, and r
   (chance, plan) =
     each<(F64, List<Int>)>((0.5, [60, 60, 60]), (0.95, [30, 30, 30]), (0.99, [200, 30]))
   clubs = close_every(5, town_by_chance(List.filled(plan.size, chance), 1))
-  tuned = tuned_count(clubs, plan, 1000, declining: 0.5)
-  expect tuned.ratio <= 1.05 and tuned.bias.abs() <= 0.02
+  trial = try_tuning([:count], clubs, plan, 1000, declining: 0.5)
+  expect trial.tuned_ratio(:count) <= 1.05
+  expect trial.bias(:count, :best_for_count).abs() <= 0.02
 }
 
 type ListCount = Int where 2 <= it <= 8
@@ -97,7 +88,8 @@ test "however many clubs have closed and however like lists are sampled, tuning 
   plan = efforts[..lists].map(effort => effort.draws)
 
   // A few surveys are enough to clear most towns, but too noisy to fault one.
-  expect tuned_count(clubs, plan, 100).ratio <= 1.05 or tuned_count(clubs, plan, 3000).ratio <= 1.15
+  expect try_tuning([:count], clubs, plan, 100).tuned_ratio(:count) <= 1.05
+    or try_tuning([:count], clubs, plan, 3000).tuned_ratio(:count) <= 1.15
 }
 
 // No club of the town has closed, but this one list has further entries that all have.
@@ -109,7 +101,7 @@ test "one list's closed entries don't take away the gain from a list that has ne
   set_time_limit(120s)
 
   clubs = with_stale_list([0.97, 0.3], each(1, 2, 3), "b", 100)
-  expect tuned_count(clubs, [30, 60], 1000).ratio < 0.6
+  expect try_tuning([:count], clubs, [30, 60], 1000).tuned_ratio(:count) < 0.6
 }
 
 test "where entries have closed, tuning the count does as README.md says" {
@@ -124,14 +116,13 @@ test "where entries have closed, tuning the count does as README.md says" {
     (with_stale_list([0.95, 0.95, 0.95], 1, "c", 200), [30, 30, 5], 1.32, 0.05),
   )
 
-  tuned = tuned_count(clubs, plan, 2000)
-  expect (tuned.ratio - ratio).abs() < 0.03 and (tuned.bias - bias).abs() < 0.01
+  trial = try_tuning([:count], clubs, plan, 2000)
+  expect (trial.tuned_ratio(:count) - ratio).abs() < 0.03
+  expect (trial.bias(:count, :best_for_count) - bias).abs() < 0.01
 }
 
 test "where only a thin list has closed entries, shares by sampling rate beat an even split" {
   clubs = with_stale_list([0.95, 0.95, 0.95], 1, "c", 200)
-  truth = F64(clubs.size - 200)
-  squares = repeat_survey(clubs, [30, 30, 5], [:even, :by_sampling_rate], 300)
-    .map(all => all.sum(total => (total.members.value - truth).powi(2)))
-  expect (squares[1] / squares[0]).sqrt() < 0.5
+  trial = repeat_survey(clubs, [30, 30, 5], [:even, :by_sampling_rate], 300)
+  expect trial.error_ratio(:count, :by_sampling_rate) < 0.5
 }

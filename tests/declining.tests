@@ -3,7 +3,8 @@ import multiframe { Conflict, Estimate, Outcome, Report, Standing, Survey, Weigh
 import ./helpers {
   answer, chess_club, draw_in_order, is_near, numbered, readme_example, town_chess,
 }
-import ./towns { close_every, repeat_survey, town_by_chance }
+import ./towns { close_every, town_by_chance }
+import ./trials { Figure, repeat_survey }
 
 const both: List<Text> = ["council", "library"]
 
@@ -182,10 +183,10 @@ test "where a fifth of the clubs have closed and half decline, the count is righ
   set_time_limit(120s)
 
   clubs = close_every(5, town_by_chance([0.5, 0.5, 0.5], each(1, 2)))
-  truth = F64(clubs.count(club => club.people is not none))
-  totals = repeat_survey(clubs, [150, 150, 150], [:even], 1000, declining: 0.5)[0]
-  expect (totals.sum(total => total.members.value) / 1000.0 / truth - 1.0).abs() < 0.01
-  expect 900 <= totals.count(total => {
+  truth = Figure.count.truth(clubs)
+  trial = repeat_survey(clubs, [150, 150, 150], [:even], 1000, declining: 0.5)
+  expect trial.bias(:count, :even).abs() < 0.01
+  expect 900 <= trial.totals(:even).count(total => {
     total.cautious_count_error is some(error)
       and (total.members.value - truth).abs() <= 1.96 * error
   })

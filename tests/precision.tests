@@ -1,7 +1,8 @@
-// Repeats a survey of one town many times, and measures how far its totals fall from the truth.
+// What tuning gains and loses in simulated towns, and what a pilot does to a total.
 import multiframe { Weighting }
 import random
-import ./towns { Club, Coverage, Effort, new_survey, repeat_survey, run_round, town_by_chance }
+import ./towns { Club, Coverage, Effort, new_survey, run_round, town_by_chance }
+import ./trials { Figure, mean, repeat_survey, try_tuning }
 
 // Larger clubs are in more lists.
 fn town() -> List<Club> {
@@ -15,62 +16,34 @@ fn town() -> List<Club> {
   clubs
 }
 
-// For each weighting, the relative error of each survey's count and of its total of people.
-fn errors_by_weighting(
-  clubs: [Club],
-  plan: [Int],
-  weightings: [Weighting],
-  repeats: Int,
-) -> List<List<(F64, F64)>> {
-  people = clubs.filter_map(club => club.people).sum()
-  repeat_survey(clubs, plan, weightings, repeats).map(all => all.map(total => {
-    (total.members.value / F64(clubs.size) - 1.0, total.measures["people"].value / people - 1.0)
-  }))
-}
-
-fn mean(errors: [F64]) -> F64 { errors.sum() / F64(errors.size) }
-fn mean_square(errors: [F64]) -> F64 { mean(errors.map(error => error * error)) }
-
 test "shares that are tuned for a figure beat an even split, and add little bias" {
   set_time_limit(120s)
 
   // With the first plan, an even split is already close to the best for the total of people.
   (plan, people_ratio) = each(([10, 40, 10], 0.95), ([60, 15, 15], 0.8))
-  errors = errors_by_weighting(town(), plan, [:even, :best_for_count, :best_for("people")], 300)
-  counts = errors.map(all => all.map(error => error.0))
-  people = errors.map(all => all.map(error => error.1))
-  expect mean_square(counts[1]) < 0.8 * mean_square(counts[0])
-  expect mean_square(people[2]) < people_ratio * mean_square(people[0])
-  expect mean(counts[1]).abs() < 0.02 and mean(people[2]).abs() < 0.02
-}
-
-// The root mean square error with tuned shares, as a multiple of an even split's on the same
-// samples. The first is for the count, and the second for the total of people.
-fn ratios_in(clubs: [Club], plan: [Int], repeats: Int) -> (F64, F64) {
-  weightings = [Weighting.even, :best_for_count, :best_for("people")]
-  errors = errors_by_weighting(clubs, plan, weightings, repeats)
-  counts = errors.map(all => mean_square(all.map(error => error.0)))
-  people = errors.map(all => mean_square(all.map(error => error.1)))
-  ((counts[1] / counts[0]).sqrt(), (people[2] / people[0]).sqrt())
-}
-
-fn error_ratios(chances: [F64], plan: [Int]) -> (F64, F64) {
-  ratios_in(town_by_chance(chances, 1), plan, 2000)
+  trial = try_tuning(Figure.all, town(), plan, 300)
+  expect trial.tuned_ratio(:count).powi(2) < 0.8
+  expect trial.tuned_ratio(:people).powi(2) < people_ratio
+  for figure in Figure.all { expect trial.bias(figure, figure.tuned()).abs() < 0.02 }
 }
 
 test "tuning gains much where an even split is poor" {
   set_time_limit(120s)
 
-  // One list is sampled far more thoroughly than the others.
-  expect error_ratios([0.65, 0.45, 0.25], [20, 100, 20]).0 < 0.7
+  (figure, chances, plan, most) = each<(Figure, List<F64>, List<Int>, F64)>(
+    // One list is sampled far more thoroughly than the others.
+    (:count, [0.65, 0.45, 0.25], [20, 100, 20], 0.7),
 
-  // No shares can steady the clubs that only the thin sample reaches. Over all such towns, theory
-  // puts the best ratios for people near 0.9 and 0.6.
-  expect error_ratios([0.9, 0.9], [10, 100]).1 < 0.9
-  expect error_ratios([0.99, 0.99], [10, 100]).1 < 0.8
+    // No shares can steady the clubs that only the thin sample reaches. Over all such towns, theory
+    // puts the best ratios for people near 0.9 and 0.6.
+    (:people, [0.9, 0.9], [10, 100], 0.9),
+    (:people, [0.99, 0.99], [10, 100], 0.8),
 
-  // One list has nearly everyone, so its size all but gives the count.
-  expect error_ratios([0.97, 0.3], [30, 60]).0 < 0.2
+    // One list has nearly everyone, so its size all but gives the count.
+    (:count, [0.97, 0.3], [30, 60], 0.2),
+  )
+
+  expect try_tuning([figure], town_by_chance(chances, 1), plan, 2000).tuned_ratio(figure) < most
 }
 
 test "tuning loses little where an even split is good" {
@@ -86,15 +59,8 @@ test "tuning loses little where an even split is good" {
     ([0.5, 0.5, 0.5], [2, 2, 2], 1.1),
   )
 
-  (count, people) = error_ratios(chances, plan)
-  expect count < most and people < most
-}
-
-// The same ratio for the count alone, in the town that this seed makes.
-fn count_ratio(chances: [F64], plan: [Int], seed: u64) -> F64 {
-  errors = errors_by_weighting(town_by_chance(chances, seed), plan, [:even, :best_for_count], 1000)
-  counts = errors.map(all => mean_square(all.map(error => error.0)))
-  (counts[1] / counts[0]).sqrt()
+  trial = try_tuning(Figure.all, town_by_chance(chances, 1), plan, 2000)
+  for figure in Figure.all { expect trial.tuned_ratio(figure) < most }
 }
 
 test "tuning the count loses little where many lists nearly coincide" {
@@ -108,7 +74,8 @@ test "tuning the count loses little where many lists nearly coincide" {
     List.filled(8, 10),
   )
 
-  expect count_ratio(List.filled(plan.size, 0.95), plan, each(1, 2, 3)) <= 1.05
+  clubs = town_by_chance(List.filled(plan.size, 0.95), each(1, 2, 3))
+  expect try_tuning([:count], clubs, plan, 1000).tuned_ratio(:count) <= 1.05
 }
 
 type ListCount = Int where 3 <= it <= 8
@@ -126,20 +93,17 @@ test "however many like lists there are and however they're sampled, tuning lose
   plan = efforts[..lists].map(effort => effort.draws)
 
   // A few surveys are enough to clear most towns, but too noisy to fault one.
-  glance = ratios_in(clubs, plan, 100)
-  (count, people) = if max(glance.0, glance.1) <= 1.1 {
-    glance
-  } else {
-    ratios_in(clubs, plan, 3000)
-  }
-
-  expect count <= 1.15 and people <= 1.15
+  glance = try_tuning(Figure.all, clubs, plan, 100)
+  is_clear = Figure.all.all(figure => glance.tuned_ratio(figure) <= 1.1)
+  trial = if is_clear { glance } else { try_tuning(Figure.all, clubs, plan, 3000) }
+  for figure in Figure.all { expect trial.tuned_ratio(figure) <= 1.15 }
 }
 
 test "tuning the count gains where two lists nearly coincide and one is sampled thinly" {
   set_time_limit(120s)
 
-  expect count_ratio([0.9, 0.9], [100, 10], each(1, 2, 3)) < 0.7
+  clubs = town_by_chance([0.9, 0.9], each(1, 2, 3))
+  expect try_tuning([:count], clubs, [100, 10], 1000).tuned_ratio(:count) < 0.7
 }
 
 test "a thin sample isn't given members that its list has no room for" {
@@ -152,7 +116,7 @@ test "a thin sample isn't given members that its list has no room for" {
     ([0.99, 0.99, 0.99], [30, 5, 10], 12, 1.15),
   )
 
-  expect count_ratio(chances, plan, seed) < most
+  expect try_tuning([:count], town_by_chance(chances, seed), plan, 1000).tuned_ratio(:count) < most
 }
 
 test "tuning the count loses as much as README.md says" {
@@ -168,7 +132,8 @@ test "tuning the count loses as much as README.md says" {
     ([1.0, 0.99], [100, 2], 1.94),
   )
 
-  expect (count_ratio(chances, plan, 1) - ratio).abs() < 0.03
+  trial = try_tuning([:count], town_by_chance(chances, 1), plan, 1000)
+  expect (trial.tuned_ratio(:count) - ratio).abs() < 0.03
 }
 
 // The list a has all 700 clubs. The list b has some of them, which are `scale` times as large.
@@ -184,16 +149,13 @@ fn town_with_register(registered: Size, scale: F64) -> List<Club> {
   })
 }
 
-// The root mean square error of the tuned total of people, as a multiple of the error with shares
-// that go by sampling rate, which is where tuning starts.
-fn ratio_to_sampling_rate(clubs: [Club], plan: [Int]) -> F64 {
-  errors = errors_by_weighting(clubs, plan, [:by_sampling_rate, :best_for("people")], 300)
-  people = errors.map(all => mean_square(all.map(error => error.1)))
-  (people[1] / people[0]).sqrt()
-}
+// Tuning starts from shares that go by sampling rate.
+const untuned: Weighting = :by_sampling_rate
+const tuned: Weighting = :best_for("people")
 
 test "tuning doesn't bring back the error that a census of the largest clubs removed" {
-  expect ratio_to_sampling_rate(town_with_register(200, 1000.0), [10, 200]) < 1.0
+  trial = repeat_survey(town_with_register(200, 1000.0), [10, 200], [untuned, tuned], 300)
+  expect trial.error_ratio(:people, tuned, untuned) < 1.0
 }
 
 test "however large one list's clubs are, tuning is about as steady as where it starts, or better" {
@@ -202,13 +164,14 @@ test "however large one list's clubs are, tuning is about as steady as where it 
   registered = each<Size>(20, 200)
   clubs = town_with_register(registered, each(0.001, 1.0, 100.0, 1e6))
   plan = [each(10, 30), each(registered, registered - 1, registered / 2)]
-  expect ratio_to_sampling_rate(clubs, plan) < 1.05
+  trial = repeat_survey(clubs, plan, [untuned, tuned], 300)
+  expect trial.error_ratio(:people, tuned, untuned) < 1.05
 }
 
 // The relative error of each survey's total of people, when a pilot plans the main round.
 fn errors_after_pilot(clubs: [Club]) -> List<F64> {
   fresh = new_survey(clubs, "abc", 195)
-  truth = clubs.filter_map(club => club.people).sum()
+  truth = Figure.people.truth(clubs)
   var rng = random.new(2)
   List.filled_by(3000, _ => {
     var survey = copy fresh

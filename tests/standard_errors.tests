@@ -1,7 +1,8 @@
 // Holds the figures that README.md gives for how far standard errors can be trusted.
-import multiframe { Estimate, Totals }
+import multiframe { Estimate, Totals, Weighting }
 import random
-import ./towns { Club, repeat_survey, town_by_chance }
+import ./towns { Club, town_by_chance }
+import ./trials { Figure, try_tuning }
 
 const surveys = 3000
 
@@ -30,9 +31,11 @@ fn with_cautious_error(totals: Totals) -> Estimate {
 // Returns the honesty of an even split and of tuned shares, on the same samples.
 fn even_and_tuned(chances: [F64], plan: [Int], seed: u64) -> (Errors, Errors) {
   clubs = town_by_chance(chances, seed)
-  both = repeat_survey(clubs, plan, [:even, :best_for_count], surveys).map(all => Errors {
-    usual: honesty(all.map(total => total.members), F64(clubs.size)),
-    cautious: honesty(all.map(with_cautious_error), F64(clubs.size)),
+  truth = Figure.count.truth(clubs)
+  trial = try_tuning([:count], clubs, plan, surveys)
+  both = [Weighting.even, :best_for_count].map(weighting => Errors {
+    usual: honesty(trial.totals(weighting).map(total => total.members), truth),
+    cautious: honesty(trial.totals(weighting).map(with_cautious_error), truth),
   })
 
   (both[0], both[1])
@@ -124,9 +127,10 @@ test "a skewed measure's intervals hold the truth as seldom as README.md says" {
   var rng = random.new(4)
   clubs =
     town_by_chance([0.5, 0.5], 1).map(club => Club { ..club, people: (1.5 * rng.normal()).exp() })
-  truth = clubs.filter_map(club => club.people).sum()
-  for all in repeat_survey(clubs, [30, 30], [:even, :best_for("people")], surveys) {
-    found = honesty(all.map(total => total.measures["people"]), truth)
+  truth = Figure.people.truth(clubs)
+  trial = try_tuning([:people], clubs, [30, 30], surveys)
+  for weighting in [Weighting.even, :best_for("people")] {
+    found = honesty(trial.totals(weighting).map(total => total.measures["people"]), truth)
     expect (found.held - 76.0).abs() <= 2.0 and 0.95 <= found.size <= 1.05
   }
 }

@@ -1,5 +1,5 @@
 // Made-up populations, whose true totals are known.
-import multiframe { Draw, Outcome, SourceList, Survey, Totals, Weighting }
+import multiframe { Draw, Outcome, SourceList, Survey }
 import random
 import ./helpers { answer }
 
@@ -77,30 +77,6 @@ pub fn run_round(
       if declines { :declined("club {at}") } else { truthful_outcome(clubs, at) },
     )
   }
-}
-
-// Surveys one town again and again. For each weighting, returns every survey's totals.
-// `declining` is the chance that a club declines at all of its draws in a survey.
-pub fn repeat_survey(
-  clubs: [Club],
-  plan: [Int],
-  weightings: [Weighting],
-  repeats: Int,
-  declining: F64 = 0.0,
-) -> List<List<Totals>> {
-  fresh = new_survey(clubs, "abcdefgh".first_bytes(plan.size), plan.sum())
-  var rng = random.new(2), totals = weightings.map(_ => List<Totals>())
-  for _ in 0..repeats {
-    var survey = copy fresh, decline = List<Int>()
-    if declining > 0.0 {
-      decline = List.filled_by(clubs.size, at => at).filter(_ => rng.chance(declining))
-    }
-
-    run_round(edit survey, clubs, plan, List.filled_by(plan.sum(), _ => rng.float()), decline)
-    for at, weighting in weightings { totals[at].push(survey.estimate(weighting).total) }
-  }
-
-  totals
 }
 
 pub fn club_at(draw: Draw) -> Size {
