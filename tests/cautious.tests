@@ -1,13 +1,8 @@
 // The cautious standard error of a count, which allows for an unlike answer that a sample missed.
-import multiframe { Survey, Totals }
+import multiframe { Survey }
 import ./helpers {
-  answer, chess_club, draw_in_order, is_near, numbered, readme_example, town_chess,
-}
-
-fn expect_count(totals: Totals, value: F64, variance: F64, cautious_variance: F64) {
-  expect is_near(totals.members.value, value)
-  expect totals.members.standard_error is some(error) and is_near(error * error, variance)
-  expect totals.cautious_count_error is some(error) and is_near(error * error, cautious_variance)
+  answer, chess_club, count_weightings, draw_in_order, expect_count, numbered, readme_example,
+  town_chess,
 }
 
 test "a count whose answers were all alike doesn't look exact" {
@@ -30,7 +25,7 @@ test "a count is exact when every entry of every list has answered" {
     survey.record(draw.id, answer("club {number}", if number < 6 { ["a", "b"] } else { ["a"] }))
   }
 
-  findings = survey.estimate(each(:even, :by_sampling_rate, :best_for_count))
+  findings = survey.estimate(each(count_weightings))
   expect_count(findings.total, 10.0, 0.0, 0.0)
   expect_count(findings.overlaps[0].totals, 6.0, 0.0, 0.0)
   expect findings.only_in.all((_, totals) => totals.cautious_count_error == 0.0)

@@ -1,7 +1,8 @@
 // Members that won't answer, but whose identity is known.
-import multiframe { Conflict, Estimate, Outcome, Report, Standing, Survey, Weighting }
+import multiframe { Conflict, Estimate, Outcome, Report, Standing, Survey }
 import ./helpers {
-  answer, chess_club, draw_in_order, is_near, numbered, readme_example, town_chess,
+  answer, chess_club, draw_in_order, every_weighting, expect_estimate, numbered, readme_example,
+  town_chess,
 }
 import ./towns { close_every, town_by_chance }
 import ./trials { Figure, repeat_survey }
@@ -29,9 +30,8 @@ fn expect_totals_with_chess(survey: Survey) {
   expect findings.total.members.value == 5.25 and findings.total.measures["people"].value == 135.5
   expect findings.total.seen == 3 and findings.overlaps.size == 1
   expect findings.overlaps[0].totals.members.value == 1.75
-  for totals in [findings.total, findings.overlaps[0].totals] {
-    expect totals.members.standard_error is some(error) and is_near(error * error, 0.6875)
-  }
+  expect_estimate(findings.total.members, 5.25, 0.6875)
+  expect_estimate(findings.overlaps[0].totals.members, 1.75, 0.6875)
 }
 
 test "a member that declined is paid for once when it's recognized" {
@@ -120,7 +120,7 @@ test "where nothing has closed, a refusal counts as its member's report, or else
   }
 
   expect survey.plan_from_findings(20, "people") == plain.plan_from_findings(20, "people")
-  for weighting in [Weighting.even, :by_sampling_rate, :best_for_count, :best_for("people")] {
+  for weighting in every_weighting() {
     expect survey.estimate(weighting) == plain.estimate(weighting)
   }
 }
@@ -143,7 +143,7 @@ test "a list that was drawn whole has every member that answered or declined" {
   }))
 
   clubs = F64(100 - closed)
-  for weighting in [Weighting.even, :by_sampling_rate, :best_for_count, :best_for("people")] {
+  for weighting in every_weighting() {
     total = survey.estimate(weighting).total
     expect total.members == Estimate { value: clubs, standard_error: 0.0 }
     expect total.measures["people"] == Estimate { value: 10.0 * clubs, standard_error: 0.0 }
@@ -161,7 +161,7 @@ test "a member that declined is like those that answered, and not like a closed 
   survey = five_of_ten(answer("chess", ["a"], [10.0]), answer("choir", ["a"], [30.0]))
   total = survey.estimate(:even).total
   expect total.members.value == 7.5 and total.measures["people"].value == 150.0
-  expect total.members.standard_error is some(error) and is_near(error * error, 3.75)
+  expect_estimate(total.members, 7.5, 3.75)
   expect total.cautious_count_error is some(error) and (error - 2.9892).abs() < 5e-5
 }
 

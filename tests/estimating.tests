@@ -1,5 +1,5 @@
 import multiframe { Estimate, Findings, Report, SourceList, Survey, Totals, Weighting }
-import ./helpers { answer, draw_in_order, is_near, numbered }
+import ./helpers { answer, draw_in_order, every_weighting, expect_estimate, is_near, numbered }
 
 // Each answer from a stands for 5 entries, and each from b for 3.
 fn worked_example() -> Survey {
@@ -15,27 +15,22 @@ fn worked_example() -> Survey {
   survey
 }
 
-fn matches(estimate: Estimate, value: F64, variance: F64) -> Bool {
-  error = estimate.standard_error else return false
-  is_near(estimate.value, value) and is_near(error * error, variance)
-}
-
 test "an even split gives the figures that were worked out by hand" {
   findings = worked_example().estimate(:even)
   expect findings.total.seen == 4
 
   // a's terms are 1, 1, 1/2 and 0, and b's are 1/2 and 1.
-  expect matches(findings.total.members, 17.0, 80.0 * 0.6875 / 3.0 + 12.0 * 0.125)
+  expect_estimate(findings.total.members, 17.0, 80.0 * 0.6875 / 3.0 + 12.0 * 0.125)
 
   // a's terms are 10, 30, 8 and 0, and b's are 8 and 4.
-  expect matches(findings.total.measures["people"], 276.0, 80.0 * 488.0 / 3.0 + 12.0 * 8.0)
+  expect_estimate(findings.total.measures["people"], 276.0, 80.0 * 488.0 / 3.0 + 12.0 * 8.0)
 
   expect findings.overlaps.size == 1
   both = findings.overlaps[0]
   expect both.lists == ["a", "b"] and both.shares == [0.5, 0.5] and both.totals.seen == 1
-  expect matches(both.totals.members, 4.0, 80.0 * 0.0625 + 12.0 * 0.125)
-  expect matches(findings.only_in["a"].members, 10.0, 80.0 / 3.0)
-  expect matches(findings.only_in["b"].measures["people"], 12.0, 12.0 * 8.0)
+  expect_estimate(both.totals.members, 4.0, 80.0 * 0.0625 + 12.0 * 0.125)
+  expect_estimate(findings.only_in["a"].members, 10.0, 80.0 / 3.0)
+  expect_estimate(findings.only_in["b"].measures["people"], 12.0, 12.0 * 8.0)
 }
 
 test "by sampling rate, the better sampled list gets more of an overlap, and a census gets it all" {
@@ -44,7 +39,8 @@ test "by sampling rate, the better sampled list gets more of an overlap, and a c
   for draw in draw_in_order(edit survey, [0, 4]) { survey.record(draw.id, :ineligible) }
 
   both = survey.estimate(:by_sampling_rate).overlaps[0]
-  expect both.shares == [0, 1] and matches(both.totals.members, 1.0, 0.0)
+  expect both.shares == [0, 1]
+  expect_estimate(both.totals.members, 1.0, 0.0)
 }
 
 test "three shares add up to exactly one, and a list that adds nobody says so" {
@@ -56,9 +52,9 @@ test "three shares add up to exactly one, and a list that adds nobody says so" {
 
   findings = survey.estimate(:even)
   expect findings.overlaps[0].shares == [0.333334, 0.333333, 0.333333]
-  expect matches(findings.total.members, 1.0, 0.0)
+  expect_estimate(findings.total.members, 1.0, 0.0)
   expect findings.only_in.keys() == ["a", "b", "c", "empty"]
-  expect findings.only_in.all((_, totals) => matches(totals.members, 0.0, 0.0))
+  for _, totals in findings.only_in { expect_estimate(totals.members, 0.0, 0.0) }
 }
 
 test "a member with two entries in one list is counted once" {
@@ -67,7 +63,7 @@ test "a member with two entries in one list is counted once" {
     survey.record(draw.id, answer("chess", ["a", "a"]))
   }
 
-  expect matches(survey.estimate(:even).total.members, 1.0, 0.0)
+  expect_estimate(survey.estimate(:even).total.members, 1.0, 0.0)
 }
 
 test "there are no totals while a draw is waiting or a conflict is open" {
@@ -98,7 +94,7 @@ test "a list needs one answer for totals, and two for standard errors" {
 }
 
 test "a survey of no lists finds nobody" {
-  expect matches(Survey.new([], 0).estimate(:even).total.members, 0.0, 0.0)
+  expect_estimate(Survey.new([], 0).estimate(:even).total.members, 0.0, 0.0)
 }
 
 test "a total or a standard error that overflows is refused" {
@@ -176,7 +172,7 @@ test "a change of unit changes each estimate and its standard error by just that
   exponent: Exponent,
 ) {
   factor = F64.ldexp(1.0, exponent)
-  for weighting in [Weighting.even, :by_sampling_rate, :best_for_count, :best_for("people")] {
+  for weighting in every_weighting() {
     plain = people_in_worked_example(values.map(value => F64(value)), weighting)
     scaled = people_in_worked_example(values.map(value => F64(value) * factor), weighting)
     for at, expected in plain {

@@ -1,7 +1,7 @@
 // Works out every figure again, from the answers and the shares that were reported, and nothing
 // else.
-import multiframe { Estimate, Findings, Totals, Weighting }
-import ./helpers { is_near }
+import multiframe { Findings, Totals }
+import ./helpers { every_weighting, expect_count, expect_estimate }
 import ./towns { Club, club_at, new_survey, truthful_outcome }
 
 const names: List<Text> = ["a", "b", "c"]
@@ -59,11 +59,6 @@ fn allowance(domain: [Text], findings: Findings, clubs: [Club], answers: [Answer
   })
 }
 
-fn expect_estimate(estimate: Estimate, expected: (F64, F64)) {
-  expect is_near(estimate.value, expected.0)
-  expect estimate.standard_error is some(error) and is_near(error * error, expected.1)
-}
-
 // Checks the totals for the clubs in one domain, or in all of them if `domain` is empty.
 fn expect_totals(
   totals: Totals,
@@ -74,14 +69,13 @@ fn expect_totals(
 ) {
   expect totals.seen
     == Set.of(answers.filter(each => is_counted(each, domain)).map(each => each.at)).size
-  count = by_hand(clubs, answers, each => weight(each, domain, findings))
-  expect_estimate(totals.members, count)
-  expect totals.cautious_count_error is some(error)
-    and is_near(error * error, count.1 + allowance(domain, findings, clubs, answers))
-  expect_estimate(
-    totals.measures["people"],
-    by_hand(clubs, answers, each => weight(each, domain, findings) * (each.club.people else 0.0)),
-  )
+  (count, count_variance) = by_hand(clubs, answers, each => weight(each, domain, findings))
+  cautious_variance = count_variance + allowance(domain, findings, clubs, answers)
+  expect_count(totals, count, count_variance, cautious_variance)
+
+  (people, people_variance) =
+    by_hand(clubs, answers, each => weight(each, domain, findings) * (each.club.people else 0.0))
+  expect_estimate(totals.measures["people"], people, people_variance)
 }
 
 fn is_counted(each: Answer, domain: [Text]) -> Bool {
@@ -137,7 +131,7 @@ test "every figure follows from the answers and the shares that were reported" (
   heard_from = answers.filter(each => not each.has_declined).map(each => each.at)
   for edit each in answers { each.has_declined = not heard_from.has(each.at) }
 
-  for weighting in [Weighting.even, :by_sampling_rate, :best_for_count, :best_for("people")] {
+  for weighting in every_weighting() {
     findings = survey.estimate(weighting)
     expect_totals(findings.total, [], findings, clubs, answers)
     for name in names {

@@ -1,6 +1,6 @@
 // Runs generated fieldwork through the package, and through a notebook that's kept by hand.
-import multiframe { Conflict, Problem, Report, Standing, Survey, Totals, Weighting }
-import ./helpers { answer, draw_in_order, numbered }
+import multiframe { Conflict, Problem, Report, Standing, Survey, Totals }
+import ./helpers { answer, count_weightings, draw_in_order, numbered }
 
 // There are few of everything, so that steps often meet.
 type Club = chess | choir | judo
@@ -267,7 +267,7 @@ fn expect_caution(totals: Totals) {
 fn expect_totals(take survey: Survey, notebook: Notebook) {
   for id in notebook.waiting() { survey.record(id, :no_answer) }
   answers = notebook.answers()
-  for weighting in [Weighting.even, :by_sampling_rate, :best_for_count] {
+  for weighting in count_weightings {
     if not notebook.could_be_true() {
       expect survey.estimate(weighting) fails :unsettled(_)
     } else if Directory.all.any(it => notebook.lacks_answer(it)) {

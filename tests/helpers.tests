@@ -1,4 +1,11 @@
-import multiframe { Draw, Outcome, Report, SourceList, Survey }
+import multiframe { Draw, Estimate, Outcome, Report, SourceList, Survey, Totals, Weighting }
+
+// The weightings of a survey that has no measures.
+pub const count_weightings: List<Weighting> = [:even, :by_sampling_rate, :best_for_count]
+
+pub fn every_weighting(measure: Str = "people") -> List<Weighting> {
+  count_weightings + [Weighting.best_for(measure)][..]
+}
 
 // The list "a" has the entries a0, a1 and so on.
 pub fn numbered(name: Str, size: Size, cost: Int) -> SourceList {
@@ -52,3 +59,18 @@ pub fn has_usual_totals(survey: Survey) -> Bool {
 
 // Whether two numbers differ by no more than rounding would explain.
 pub fn is_near(a: F64, b: F64) -> Bool { (a - b).abs() <= 1e-9 * max(1.0, b.abs()) }
+
+pub fn expect_estimate(estimate: Estimate, value: F64, variance: F64) {
+  expect is_near(estimate.value, value)
+  expect estimate.standard_error is some(error) and is_near(error * error, variance)
+}
+
+// The count of members, with its cautious error in place of the usual one.
+pub fn cautious_count(totals: Totals) -> Estimate {
+  Estimate { ..totals.members, standard_error: totals.cautious_count_error }
+}
+
+pub fn expect_count(totals: Totals, value: F64, variance: F64, cautious_variance: F64) {
+  expect_estimate(totals.members, value, variance)
+  expect_estimate(cautious_count(totals), value, cautious_variance)
+}

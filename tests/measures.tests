@@ -1,6 +1,6 @@
 // A survey with several measures keeps them apart.
-import multiframe { Survey, Weighting }
-import ./helpers { answer, draw_in_order, numbered }
+import multiframe { Survey }
+import ./helpers { answer, draw_in_order, every_weighting, numbered }
 
 // Draws 0 to 3 are from a, and the rest are from b. Every other one finds a club that's in both.
 fn surveyed(measures: [Text], columns: [[i16; 8]]) -> Survey {
@@ -22,7 +22,7 @@ test "each measure is estimated, tuned and planned as if it were the only one" (
   for at, measure in measures {
     alone = surveyed([measure], [columns[at]])
     expect together.plan_from_findings(60, measure) == alone.plan_from_findings(60, measure)
-    for weighting in [Weighting.even, :best_for_count, :best_for(measure)] {
+    for weighting in every_weighting(measure) {
       found = together.estimate(weighting)
       expected = alone.estimate(weighting)
       expect found.total.measures[measure] == expected.total.measures[measure]

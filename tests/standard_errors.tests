@@ -1,6 +1,7 @@
 // Holds the figures that README.md gives for how far standard errors can be trusted.
-import multiframe { Estimate, Totals, Weighting }
+import multiframe { Estimate, Weighting }
 import random
+import ./helpers { cautious_count }
 import ./towns { Club, town_by_chance }
 import ./trials { Figure, try_tuning }
 
@@ -24,10 +25,6 @@ fn reported_error(estimate: Estimate) -> F64 {
 // How the count's two kinds of standard error did on the same surveys.
 data Errors { usual: Honesty, cautious: Honesty }
 
-fn with_cautious_error(totals: Totals) -> Estimate {
-  Estimate { ..totals.members, standard_error: totals.cautious_count_error }
-}
-
 // Returns the honesty of an even split and of tuned shares, on the same samples.
 fn even_and_tuned(chances: [F64], plan: [Int], seed: u64) -> (Errors, Errors) {
   clubs = town_by_chance(chances, seed)
@@ -35,7 +32,7 @@ fn even_and_tuned(chances: [F64], plan: [Int], seed: u64) -> (Errors, Errors) {
   trial = try_tuning([:count], clubs, plan, surveys)
   both = [Weighting.even, :best_for_count].map(weighting => Errors {
     usual: honesty(trial.totals(weighting).map(total => total.members), truth),
-    cautious: honesty(trial.totals(weighting).map(with_cautious_error), truth),
+    cautious: honesty(trial.totals(weighting).map(cautious_count), truth),
   })
 
   (both[0], both[1])

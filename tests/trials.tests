@@ -94,7 +94,7 @@ pub fn try_tuning(
 // The error ratio of the shares that are tuned for this figure.
 pub fn Trial.tuned_ratio(self, figure: Figure) -> F64 { @error_ratio(figure, figure.tuned()) }
 
-pub fn mean(errors: [F64]) -> F64 { errors.sum() / F64(errors.size) }
+pub fn mean(numbers: [F64]) -> F64 { numbers.sum() / F64(numbers.size) }
 fn mean_square(errors: [F64]) -> F64 { mean(errors.map(error => error * error)) }
 
 test "a census has no error, though half of the clubs have closed" {

@@ -1,7 +1,8 @@
 // Nobody is counted double, or left out: on average, and in a census, the estimates are the truth.
 import multiframe { Estimate, Findings, Survey, Totals, Weighting }
-import ./helpers { answer, draw_in_order, is_near, numbered }
+import ./helpers { answer, draw_in_order, every_weighting, is_near, numbered }
 import ./towns { Club, new_survey, run_round }
+import ./trials { Figure, mean }
 
 // The lists a, b and c have 5, 4 and 3 entries.
 const village: List<Club> = [
@@ -42,23 +43,27 @@ fn every_possible_survey(weighting: Weighting) -> List<Findings> {
 }
 
 // An overlap that wasn't seen is estimated to be empty.
-fn estimates(all: [Findings], lists: Str, pick: fn(Totals) -> Estimate) -> List<Estimate> {
-  all.map(findings => {
-    if lists == "any" { return pick(findings.total) }
-    if lists.size == 1 { return pick(findings.only_in[lists]) }
-    overlap = findings.overlaps.first_where(found => found.lists.join("") == lists)
-      else return Estimate { value: 0.0, standard_error: 0.0 }
-    pick(overlap.totals)
-  })
+fn estimate_for(lists: Str, figure: Figure, findings: Findings) -> Estimate {
+  if lists == "any" { return figure.estimate_in(findings.total) }
+  if lists.size == 1 { return figure.estimate_in(findings.only_in[lists]) }
+  overlap = findings.overlaps.first_where(found => found.lists.join("") == lists)
+    else return Estimate { value: 0.0, standard_error: 0.0 }
+  figure.estimate_in(overlap.totals)
 }
 
-fn expect_unbiased(all: [Estimate], truth: F64) {
-  count = F64(all.size)
-  expect is_near(all.sum(estimate => estimate.value) / count, truth)
+// `by_sample` has an estimate for each way that a sample's members could decline. The samples are
+// equally likely, but have more or fewer such ways, so each one's ways are averaged first.
+fn expect_unbiased(by_sample: [List<Estimate>], truth: F64) {
+  var value = 0.0, actual = 0.0, reported = 0.0
+  for ways in by_sample {
+    value += mean(ways.map(estimate => estimate.value))
+    actual += mean(ways.map(estimate => (estimate.value - truth).powi(2)))
+    reported += mean(
+      ways.map(estimate => (estimate.standard_error else panic("two answered")).powi(2))
+    )
+  }
 
-  actual = all.sum(estimate => (estimate.value - truth).powi(2))
-  reported = all.sum(estimate => (estimate.standard_error else panic("two answered")).powi(2))
-  expect is_near(reported, actual)
+  expect is_near(value / F64(by_sample.size), truth) and is_near(reported, actual)
 }
 
 test "over all possible samples, each estimate and its variance average out to the truth" {
@@ -73,8 +78,9 @@ test "over all possible samples, each estimate and its variance average out to t
     ("bc", 0.0, 0.0),
     ("abc", 1.0, 7.0),
   ] {
-    expect_unbiased(estimates(all, lists, totals => totals.members), members)
-    expect_unbiased(estimates(all, lists, totals => totals.measures["people"]), people)
+    for (figure, truth) in [(Figure.count, members), (Figure.people, people)] {
+      expect_unbiased(all.map<List<Estimate>>(found => [estimate_for(lists, figure, found)]), truth)
+    }
   }
 }
 
@@ -92,7 +98,7 @@ test "a census counts every listed club once, whatever the weighting" (listings:
   run_round(edit survey, clubs, counts, List.filled(counts.sum(), 0.5))
 
   sizes = clubs.filter(club => club.lists != "").filter_map(club => club.people)
-  for weighting in [Weighting.even, :by_sampling_rate, :best_for_count, :best_for("people")] {
+  for weighting in every_weighting() {
     total = survey.estimate(weighting).total
     expect total.seen == sizes.size
     expect is_near(total.members.value, F64(sizes.size)) and total.members.standard_error == 0.0
@@ -133,7 +139,6 @@ fn only_in_a(entries: [Entry], drawn: [Int], answering: [Int]) -> Totals {
 
 type Draws = Int where 2 <= it <= 6
 
-// Samples have more or fewer ways to decline, so each one's ways are averaged first.
 test "whoever is drawn and whoever declines, an estimate and its variance average out to the truth" (
   entries: [Entry; 6],
   draws: Draws,
@@ -146,20 +151,7 @@ test "whoever is drawn and whoever declines, an estimate and its variance averag
   })
 
   own = entries.filter(entry => not entry.is_shared).filter_map(entry => entry.people)
-  expect_unbiased_by_sample(by_sample, totals => totals.members, F64(own.size))
-  expect_unbiased_by_sample(by_sample, totals => totals.measures["people"], own.sum(it => F64(it)))
-}
-
-fn expect_unbiased_by_sample(by_sample: [List<Totals>], pick: fn(Totals) -> Estimate, truth: F64) {
-  var value = 0.0, actual = 0.0, reported = 0.0
-  for ways in by_sample {
-    chance = 1.0 / F64(by_sample.size * ways.size)
-    for estimate in ways.map(totals => pick(totals)) {
-      value += chance * estimate.value
-      actual += chance * (estimate.value - truth).powi(2)
-      reported += chance * (estimate.standard_error else panic("two answered")).powi(2)
-    }
+  for (figure, truth) in [(Figure.count, F64(own.size)), (Figure.people, own.sum(it => F64(it)))] {
+    expect_unbiased(by_sample.map(ways => ways.map(totals => figure.estimate_in(totals))), truth)
   }
-
-  expect is_near(value, truth) and is_near(reported, actual)
 }
