@@ -56,7 +56,7 @@ test "a top-up pays off a debt" {
 }
 
 // Why the change is refused, which has to change nothing.
-fn refusal(take survey: Survey, amount: Int) -> Problem {
+fn set_budget_problem(take survey: Survey, amount: Int) -> Problem {
   before = survey.save()
   survey.set_budget(amount) catch problem {
     expect survey.save() == before
@@ -69,7 +69,7 @@ fn refusal(take survey: Survey, amount: Int) -> Problem {
 test "a negative budget is refused, and the same one changes nothing" {
   var survey = each(readme_draws(), in_debt())
   amount = each(-1, Int.min_value())
-  expect refusal(survey, amount) == :negative_amount(amount)
+  expect set_budget_problem(survey, amount) == :negative_amount(amount)
 
   before = survey.save()
   survey.set_budget(26)
@@ -88,7 +88,7 @@ test "a conflict stands through a change" {
 
 test "a cut can go down to what's spent, and no further" {
   var survey = readme_draws(60)
-  problem = refusal(survey, each(0, 25))
+  problem = set_budget_problem(survey, each(0, 25))
   expect problem == :budget_too_small(26)
   expect "{problem}" == "the budget can't be cut below 26, which is spent already"
 
@@ -98,9 +98,9 @@ test "a cut can go down to what's spent, and no further" {
 
 test "a debt can be paid in part, but not added to" {
   var survey = in_debt()
-  expect refusal(survey, 25) == :budget_too_small(26)
+  expect set_budget_problem(survey, 25) == :budget_too_small(26)
   survey.set_budget(28)
-  expect survey.remaining() == -3 and refusal(survey, 27) == :budget_too_small(28)
+  expect survey.remaining() == -3 and set_budget_problem(survey, 27) == :budget_too_small(28)
   expect survey.plan(0) fails :over_budget(0, -3)
 }
 

@@ -64,7 +64,7 @@ test "reopening a member that declined takes back its refund, and forgets it" {
   expect survey.record(chess_club, :same_as("chess")) fails :unknown_member("chess")
 }
 
-test "a report counts for all of a member's draws, whether it came before a refusal or after" {
+test "a report counts for all of a member's draws, whether it came before it declined or after" {
   outcomes = [(chess_club, Outcome.declined("chess")), (town_chess, answer("chess", both, [24.0]))]
   (first, spent) = each((0, 18), (1, 21))
   var survey = readme_example()
@@ -84,20 +84,21 @@ test "a member can't deny an entry at which it declined" {
   expect_totals_with_chess(survey)
 }
 
-type Club = Int where 0 <= it < 8
+type ClubNumber = Int where 0 <= it < 8
 
-// A draw leads to a club, which may refuse. Club n has n * n people, and four entries in each list.
-data Call { club: Club, is_refused: Bool }
+// A draw leads to a club, which may decline. The club numbered n has n * n people, and four entries
+// in each list.
+data Contact { club: ClubNumber, declines: Bool }
 
-// Makes four draws from each list. A refusal is recorded under the club's identity, or else as it
-// should count: as an answer if the club answers some other call, and otherwise as no answer.
-fn surveyed(calls: [Call; 8], records_identity: Bool) -> Survey {
+// Makes four draws from each list. A club that declines is recorded under its identity, or else as
+// it should count: as an answer if it answers at another draw, and otherwise as no answer.
+fn after_contacts(contacts: [Contact; 8], records_identity: Bool) -> Survey {
   var survey = Survey.new([numbered("a", 90, 1), numbered("b", 40, 2)], 100, ["people"])
   for draw in draw_in_order(edit survey, [4, 4]) {
-    club = calls[draw.id].club
-    if calls[draw.id].is_refused and records_identity {
+    club = contacts[draw.id].club
+    if contacts[draw.id].declines and records_identity {
       survey.record(draw.id, :declined("club {club}"))
-    } else if calls.any(call => call.club == club and not call.is_refused) {
+    } else if contacts.any(contact => contact.club == club and not contact.declines) {
       lists = List<Text>.filled(4, "a") + List<Text>.filled(4, "b")
       survey.record(draw.id, answer("club {club}", lists, [F64(club * club)]))
     } else {
@@ -108,11 +109,11 @@ fn surveyed(calls: [Call; 8], records_identity: Bool) -> Survey {
   survey
 }
 
-test "where nothing has closed, a refusal counts as its member's report, or else as no answer" (
-  calls: [Call; 8],
+test "where nothing has closed, a declined draw counts as its member's report, or else as no answer" (
+  contacts: [Contact; 8],
 ) {
-  survey = surveyed(calls, true)
-  plain = surveyed(calls, false)
+  survey = after_contacts(contacts, true)
+  plain = after_contacts(contacts, false)
   expect survey.plan(20) == plain.plan(20)
   _ = plain.estimate(:even) catch :no_answers(_) {
     expect survey.estimate(:even) fails :no_answers(_)

@@ -3,7 +3,7 @@ import multiframe { Conflict, Problem, Report, Standing, Survey, Totals }
 import ./helpers { answer, count_weightings, draw_in_order, numbered }
 
 // There are few of everything, so that steps often meet.
-type Club = chess | choir | judo
+type ClubName = chess | choir | judo
 type Pick = Int where 0 <= it < 6
 type Times = Int where 0 <= it <= 2
 type Amount = Int where -1 <= it <= 24
@@ -21,11 +21,11 @@ fn Claimed.names(self) -> List<Text> { List<Text>.filled(@a, "a") + List<Text>.f
 
 type Step =
   | draw(Directory)
-  | report(Pick, Club, Claimed)
-  | decline(Pick, Club)
-  | recognize(Pick, Club)
+  | report(Pick, ClubName, Claimed)
+  | decline(Pick, ClubName)
+  | recognize(Pick, ClubName)
   | close(Pick, Bool)
-  | settle(Club, Claimed)
+  | settle(ClubName, Claimed)
   | reopen(Pick)
   | fund(Amount)
   | cut_to_bill
@@ -35,17 +35,17 @@ data Notebook {
   budget: Int = first_budget,
   drawn: List<Directory>,
   calls: List<Call>,
-  said: List<(Club, Claimed)>,
+  said: List<(ClubName, Claimed)>,
 }
 
-data Call { id: Int, club: Club?, is_ineligible: Bool = false }
+data Call { id: Int, club: ClubName?, is_ineligible: Bool = false }
 
 fn Notebook.waiting(self) -> List<Int> {
   List.filled_by(@drawn.size, id => Int(id)).filter(id => @calls.all(call => call.id != id))
 }
 
-fn Notebook.has_met(self, club: Club) -> Bool { @calls.any(call => call.club == club) }
-fn Notebook.has_heard_from(self, club: Club) -> Bool { @said.any(line => line.0 == club) }
+fn Notebook.has_met(self, club: ClubName) -> Bool { @calls.any(call => call.club == club) }
+fn Notebook.has_heard_from(self, club: ClubName) -> Bool { @said.any(line => line.0 == club) }
 
 // A call to a club counts once the club has said something, on that call or any other.
 fn Notebook.answers(self) -> List<Call> {
@@ -63,7 +63,7 @@ fn Notebook.lacks_answer(self, directory: Directory) -> Bool {
 // One contact for each club, and one for each draw that isn't known to be a club.
 fn Notebook.bill(self) -> Int {
   var total = 0
-  for club in Club.all {
+  for club in ClubName.all {
     if @calls.first_where(call => call.club == club) is some(call) { total += @drawn[call.id].cost }
   }
 
@@ -79,7 +79,7 @@ fn Notebook.could_be_true(self) -> Bool {
   for directory in Directory.all {
     calls = @calls.filter(call => @drawn[call.id] == directory)
     var entries_needed = calls.count(call => call.is_ineligible)
-    for club in Club.all {
+    for club in ClubName.all {
       claims = @said.filter(line => line.0 == club).map(line => line.1)
       first = claims.first() else {
         entries_needed += calls.count(call => call.club == club)  // It has only declined.
@@ -99,7 +99,7 @@ fn Notebook.could_be_true(self) -> Bool {
 }
 
 // A club's different accounts of itself, oldest first.
-fn Notebook.accounts(self, club: Club) -> List<Claimed> {
+fn Notebook.accounts(self, club: ClubName) -> List<Claimed> {
   var accounts = List<Claimed>()
   for (speaker, claimed) in @said {
     if speaker == club { accounts.push_unique(claimed) }
@@ -110,7 +110,7 @@ fn Notebook.accounts(self, club: Club) -> List<Claimed> {
 
 // Each conflict, with its members in the order of their names.
 fn Notebook.conflicts(self) -> List<Conflict> {
-  var found = Club.all
+  var found = ClubName.all
     .filter(club => @accounts(club).size > 1)
     .map(club => Conflict.reports_differ(club.name))
 
@@ -118,7 +118,7 @@ fn Notebook.conflicts(self) -> List<Conflict> {
     calls = @calls.filter(call => @drawn[call.id] == directory)
     var claimants = List<Text>()
     var entries_needed = calls.count(call => call.is_ineligible or call.club is not none)
-    for club in Club.all {
+    for club in ClubName.all {
       [claimed] = @accounts(club) else continue
       undrawn = claimed.names().count(name => name == directory.name)
         - calls.count(call => call.club == club)
@@ -144,7 +144,7 @@ fn expect_conflicts(survey: Survey, notebook: Notebook) {
 
   expected = notebook.conflicts()
   expect listed.size == expected.size and expected.all(conflict => listed.has(conflict))
-  for club in Club.all {
+  for club in ClubName.all {
     expect survey.reports(club.name) == notebook.accounts(club)
       .map(claimed => Report { member: club.name, lists: claimed.names() })
   }
@@ -284,7 +284,7 @@ fn expect_totals(take survey: Survey, notebook: Notebook) {
 
       // Only a census can make the total look exact.
       expect (total.cautious_count_error == 0.0) == is_census
-      expect total.seen == Club.all.count(club => notebook.has_heard_from(club))
+      expect total.seen == ClubName.all.count(club => notebook.has_heard_from(club))
 
       // Whatever was found, the next round can be planned, unless there's a debt.
       expect survey.remaining() < 0 or survey.plan_from_findings(survey.remaining()).size == 2
@@ -318,7 +318,7 @@ test "charges, conflicts and totals match a notebook" (steps: [Step; 40]) {
 }
 
 // What a notebook says came of a draw.
-type Noted = waiting | no_answer | ineligible | found(Club)
+type Noted = waiting | no_answer | ineligible | found(ClubName)
 
 fn Notebook.noted(self, id: Int) -> Noted {
   call = @calls.first_where(each => each.id == id) else return :waiting
@@ -341,7 +341,7 @@ fn Notebook.copy_in(edit self, start: Notebook, returned: Notebook) -> Problem? 
 
   if start.said.any(line => not returned.said.has(line)) { return :report_changed("") }
 
-  dropped = Club.all.filter(club => start.has_met(club) and not @has_met(club))
+  dropped = ClubName.all.filter(club => start.has_met(club) and not @has_met(club))
   calls = returned.calls.filter(
     call => returned.noted(call.id) != start.noted(call.id) and dropped.all(it => call.club != it)
   )

@@ -2,7 +2,7 @@ import multiframe { Report, Survey }
 import ./helpers { answer, draw_in_order, numbered }
 
 // Draws 0 and 1 are from a, and 2 and 3 are from b.
-fn four_draws() -> Survey {
+fn drawn_from_long_lists() -> Survey {
   var survey = Survey.new([numbered("a", 9, 10), numbered("b", 9, 25)], 70)
   _ = draw_in_order(edit survey, [2, 2])
   survey
@@ -10,7 +10,7 @@ fn four_draws() -> Survey {
 
 test "a member drawn from two lists is charged for the contact that was recorded first" {
   (first, second, refund) = each((0, 2, 25), (2, 0, 10))
-  var survey = four_draws()
+  var survey = drawn_from_long_lists()
   survey.record(first, answer("chess", ["a", "b"]))
   expect survey.spent() == 70
   survey.record(second, each(answer("chess", ["b", "a"]), :same_as("chess")))
@@ -18,14 +18,14 @@ test "a member drawn from two lists is charged for the contact that was recorded
 }
 
 test "a refund can be spent on more draws" {
-  var survey = four_draws()
+  var survey = drawn_from_long_lists()
   survey.record(0, answer("chess", ["a", "b"]))
   survey.record(2, :same_as("chess"))
   expect survey.plan(survey.remaining()) == [2, 0]
 }
 
 test "every other contact is paid for, whatever came of it" {
-  var survey = four_draws()
+  var survey = drawn_from_long_lists()
   survey.record(0, answer("chess", ["a", "b"]))
   survey.record(1, :no_answer)
   expect survey.waiting().map(draw => draw.entry) == ["b0", "b1"]
@@ -35,7 +35,7 @@ test "every other contact is paid for, whatever came of it" {
 }
 
 test "a draw is recorded once, so it's never refunded twice" {
-  var survey = four_draws()
+  var survey = drawn_from_long_lists()
   survey.record(0, answer("chess", ["a", "b"]))
   survey.record(2, :same_as("chess"))
   id = each(0, 2)

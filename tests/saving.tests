@@ -130,14 +130,14 @@ test "a save that's cut short is refused" {
 }
 
 // Why `version_1` is refused once it's been edited.
-fn refusal(before: Str, after: Str) -> Problem {
+fn restore_problem(before: Str, after: Str) -> Problem {
   expect version_1.contains(before)
   _ = Survey.restore(version_1.replace(before, after)) catch problem { return problem }
   panic("the edited save was accepted")
 }
 
 test "a save of an unknown version is refused, whatever else it holds" {
-  expect refusal(`"version":1`, `"version":0`) == :unknown_version(0)
+  expect restore_problem(`"version":1`, `"version":0`) == :unknown_version(0)
   expect Survey.restore(`{"survey":[],"version":2}`) fails :unknown_version(2)
 }
 
@@ -153,7 +153,7 @@ test "a malformed save is refused" {
     (`]}]}}`, `]}]}}{}`),
   )
 
-  expect refusal(before, after) is :malformed_save(_)
+  expect restore_problem(before, after) is :malformed_save(_)
 }
 
 test "a save that breaks a rule is refused, with the reason" {
@@ -185,7 +185,7 @@ test "a save that breaks a rule is refused, with the reason" {
     (`[0,1]`, `[1,0]`, unsound),
   )
 
-  expect refusal(before, after) == :invalid_save(reason)
+  expect restore_problem(before, after) == :invalid_save(reason)
 }
 
 test "a save is restored if its budget would pay for its cheapest draw" {

@@ -2,7 +2,7 @@ import multiframe { Report, Survey }
 import ./helpers { answer, draw_in_order, numbered }
 
 // Draws 0 and 1 are from a, and 2 and 3 are from b, which has one entry left.
-fn four_draws() -> Survey {
+fn drawn_with_one_left() -> Survey {
   var survey = Survey.new([numbered("a", 9, 10), numbered("b", 3, 25)], 70)
   _ = draw_in_order(edit survey, [2, 2])
   survey
@@ -11,14 +11,14 @@ fn four_draws() -> Survey {
 const chess_in_both = Report { member: "chess", lists: ["a", "b"] }
 
 test "the same lists in another order are no conflict" {
-  var survey = four_draws()
+  var survey = drawn_with_one_left()
   survey.record(0, answer("chess", ["a", "b"]))
   survey.record(2, answer("chess", ["b", "a"]))
   expect survey.conflicts().is_empty()
 }
 
 test "reports that disagree are flagged until they're settled" {
-  var survey = four_draws()
+  var survey = drawn_with_one_left()
   survey.record(0, answer("chess", ["a"]))
   survey.record(2, :answered(chess_in_both))
   expect survey.conflicts() == [:reports_differ("chess")]
@@ -38,7 +38,7 @@ test "values that disagree are flagged too" {
 }
 
 test "a report that comes after a settlement can contradict it" {
-  var survey = four_draws()
+  var survey = drawn_with_one_left()
   survey.record(0, answer("chess", ["a"]))
   survey.settle(chess_in_both)
   survey.record(2, answer("chess", ["b"]))
@@ -46,7 +46,7 @@ test "a report that comes after a settlement can contradict it" {
 }
 
 test "a member can't deny a list that it was drawn from, even in a settlement" {
-  var survey = four_draws()
+  var survey = drawn_with_one_left()
   survey.record(0, answer("chess", ["a"]))
   survey.record(2, :same_as("chess"))
   expect survey.conflicts() == [:entry_denied("chess", "b")]
@@ -57,7 +57,7 @@ test "a member can't deny a list that it was drawn from, even in a settlement" {
 }
 
 test "a member that's found twice in one list has to name it twice" {
-  var survey = four_draws()
+  var survey = drawn_with_one_left()
   survey.record(0, answer("chess", ["a"]))
   survey.record(1, answer("chess", ["a"]))
   expect survey.conflicts() == [:entry_denied("chess", "a")]
@@ -66,7 +66,7 @@ test "a member that's found twice in one list has to name it twice" {
 }
 
 test "a list can't have more members than entries" {
-  var survey = four_draws()
+  var survey = drawn_with_one_left()
   survey.record(0, :answered(chess_in_both))
   survey.record(1, answer("choir", ["a", "b"]))
   survey.record(2, answer("rowing", ["b"]))
@@ -80,7 +80,7 @@ test "a list can't have more members than entries" {
 
 test "an entry that didn't answer may be a member's, but an ineligible one isn't" {
   is_ineligible = each(false, true)
-  var survey = four_draws()
+  var survey = drawn_with_one_left()
   survey.record(0, :answered(chess_in_both))
   survey.record(1, answer("choir", ["a", "b"]))
   survey.record(2, answer("rowing", ["b"]))
@@ -89,7 +89,7 @@ test "an entry that didn't answer may be a member's, but an ineligible one isn't
 }
 
 test "only a member that was reached can be settled, and only by a report that makes sense" {
-  var survey = four_draws()
+  var survey = drawn_with_one_left()
   expect survey.settle(chess_in_both) fails :unknown_member("chess")
   expect survey.reports("chess").is_empty()
   survey.record(0, :answered(chess_in_both))
@@ -98,7 +98,7 @@ test "only a member that was reached can be settled, and only by a report that m
 }
 
 test "two members that were taken for one are told apart, and both are paid for" {
-  var survey = four_draws()
+  var survey = drawn_with_one_left()
   survey.record(0, answer("chess", ["a"]))
   survey.record(2, answer("chess", ["b"]))
   survey.reopen(each(0, 2))
@@ -109,7 +109,7 @@ test "two members that were taken for one are told apart, and both are paid for"
 }
 
 test "a refund that was spent and then taken back shows as a debt, and stops further spending" {
-  var survey = four_draws()
+  var survey = drawn_with_one_left()
   survey.record(0, :answered(chess_in_both))
   survey.record(2, :same_as("chess"))
   _ = draw_in_order(edit survey, [2, 0])
@@ -119,7 +119,7 @@ test "a refund that was spent and then taken back shows as a debt, and stops fur
 }
 
 test "an answer that comes late costs nothing more" {
-  var survey = four_draws()
+  var survey = drawn_with_one_left()
   survey.record(0, :no_answer)
   survey.reopen(0)
   survey.record(0, :answered(chess_in_both))

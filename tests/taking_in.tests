@@ -18,7 +18,7 @@ fn chess_report(people: F64) -> Report {
 fn standings(survey: Survey) -> List<Standing> { survey.draws().map(draw => draw.standing) }
 
 // Why the work is refused, which has to change nothing.
-fn refusal(take mine: Survey, start: Survey, returned: Survey) -> Problem {
+fn take_in_problem(take mine: Survey, start: Survey, returned: Survey) -> Problem {
   before = mine.save()
   mine.take_in(start, returned) catch problem {
     expect mine.save() == before
@@ -89,7 +89,7 @@ test "the higher outcome is kept, whoever has it" {
 test "different findings refuse the whole, until I reopen them" {
   var mine = worked(readme_draws(), [(1, :ineligible), (3, answer("writers", ["library"], [9.0]))])
   returned = worked(readme_draws(), [(0, chess()), (1, choir()), (3, poets())])
-  expect refusal(mine, readme_draws(), returned) == :findings_differ([1, 3])
+  expect take_in_problem(mine, readme_draws(), returned) == :findings_differ([1, 3])
 
   mine.reopen(1)
   mine.reopen(3)
@@ -119,11 +119,11 @@ test "an interviewer can't correct their start, or draw more" {
   _ = draw_in_order(edit redrawn, [1, 0])
   reopened.reopen(0)
 
-  expect refusal(mine, start, settled) == :report_changed("chess")
-  expect refusal(mine, start, redrawn) == :return_has_other_draws
-  expect refusal(mine, start, reopened) == :finding_changed(0)
-  expect refusal(mine, start, worked(reopened, [(0, :ineligible)])) == :finding_changed(0)
-  expect refusal(mine, start, worked(reopened, [(0, :declined("chess"))]))
+  expect take_in_problem(mine, start, settled) == :report_changed("chess")
+  expect take_in_problem(mine, start, redrawn) == :return_has_other_draws
+  expect take_in_problem(mine, start, reopened) == :finding_changed(0)
+  expect take_in_problem(mine, start, worked(reopened, [(0, :ineligible)])) == :finding_changed(0)
+  expect take_in_problem(mine, start, worked(reopened, [(0, :declined("chess"))]))
     == :report_changed("chess")
 }
 
@@ -158,9 +158,9 @@ test "a copy with other measures or other lists is refused" {
   _ = draw_in_order(edit other, lists.map(list => min(list.entries.size, 2)))
   var mine = readme_draws()
   mine.set_budget(each(26, 39))
-  expect refusal(mine, other, other) == :other_survey
-  expect refusal(mine, other, mine) == :other_survey
-  expect refusal(mine, mine, other) == :other_survey
+  expect take_in_problem(mine, other, other) == :other_survey
+  expect take_in_problem(mine, other, mine) == :other_survey
+  expect take_in_problem(mine, mine, other) == :other_survey
 }
 
 test "the start's draws have to be my first ones, and the return's" {
@@ -168,9 +168,9 @@ test "the start's draws have to be my first ones, and the return's" {
   var other = copy undrawn
   _ = other.draw([2, 2], [0.9, 0.27, 0.08, 0.41])
   mine = readme_draws()
-  expect refusal(mine, other, other) == :start_has_other_draws
-  expect refusal(undrawn, mine, mine) == :start_has_other_draws
-  expect refusal(mine, mine, each(other, undrawn)) == :return_has_other_draws
+  expect take_in_problem(mine, other, other) == :start_has_other_draws
+  expect take_in_problem(undrawn, mine, mine) == :start_has_other_draws
+  expect take_in_problem(mine, mine, each(other, undrawn)) == :return_has_other_draws
 }
 
 test "I can go on drawing while an interviewer works" {
