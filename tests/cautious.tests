@@ -1,8 +1,8 @@
 // The cautious standard error of a count, which allows for an unlike answer that a sample missed.
 import multiframe { Survey }
 import ./helpers {
-  answer, chess_club, count_weightings, draw_in_order, expect_count, numbered, readme_example,
-  town_chess,
+  answer, chess_club_draw, count_weightings, draw_in_order, expect_count, numbered,
+  only_chess_waiting, town_chess_draw,
 }
 
 test "a count whose answers were all alike doesn't look exact" {
@@ -32,18 +32,18 @@ test "a count is exact when every entry of every list has answered" {
 }
 
 test "the cautious error adds to the usual one" {
-  var survey = readme_example()
-  survey.record(chess_club, :declined("chess"))
-  survey.record(town_chess, answer("chess", ["council", "library"], [24.0]))
+  var survey = only_chess_waiting()
+  survey.record(chess_club_draw, :declined("chess"))
+  survey.record(town_chess_draw, answer("chess", ["council", "library"], [24.0]))
   findings = survey.estimate(:even)
   expect_count(findings.total, 5.25, 0.6875, 3.78125)
   expect_count(findings.overlaps[0].totals, 1.75, 0.6875, 1.03125)
 }
 
 test "no count has a cautious error while any list has one answer to stand for several" {
-  var survey = readme_example()
-  survey.record(chess_club, each(:declined("chess"), :ineligible))
-  survey.record(town_chess, :declined("chess"))
+  var survey = only_chess_waiting()
+  survey.record(chess_club_draw, each(:declined("chess"), :ineligible))
+  survey.record(town_chess_draw, :declined("chess"))
   findings = survey.estimate(:even)
   for totals in findings.only_in.values() + [findings.total][..] {
     expect totals.members.standard_error is none and totals.cautious_count_error is none

@@ -1,5 +1,8 @@
 import multiframe { Problem, Survey }
-import ./helpers { chess, choir, draw_in_order, has_usual_totals, poets, readme_draws }
+import ./helpers {
+  chess, chess_club_draw, choir, choir_draw, draw_in_order, has_readme_totals, poets, poets_draw,
+  readme_draws, town_chess_draw,
+}
 
 test "a top-up pays for another round" {
   var survey = readme_draws()
@@ -25,26 +28,26 @@ test "plans and rounds go by a budget that was cut" {
 
 test "changes leave the draws and totals alone, and the last one is saved" {
   var survey = readme_draws(60)
-  survey.record(0, chess())
-  survey.record(1, choir())
-  survey.record(3, poets())
-  survey.record(2, :same_as("chess"))
+  survey.record(chess_club_draw, chess())
+  survey.record(choir_draw, choir())
+  survey.record(poets_draw, poets())
+  survey.record(town_chess_draw, :same_as("chess"))
   draws = survey.draws()
 
   survey.set_budget(100)
   survey.set_budget(30)
   expect survey.spent() == 18 and survey.remaining() == 12
-  expect survey.draws() == draws and has_usual_totals(survey)
+  expect survey.draws() == draws and has_readme_totals(survey)
   expect Survey.restore(survey.save()).budget() == 30
 }
 
 // A refund was spent and then taken back, which leaves 31 spent of 26.
 fn in_debt() -> Survey {
   var survey = readme_draws()
-  survey.record(0, chess())
-  survey.record(2, :same_as("chess"))
+  survey.record(chess_club_draw, chess())
+  survey.record(town_chess_draw, :same_as("chess"))
   _ = draw_in_order(edit survey, [1, 0])
-  survey.reopen(2)
+  survey.reopen(town_chess_draw)
   survey
 }
 
@@ -78,8 +81,8 @@ test "a negative budget is refused, and the same one changes nothing" {
 
 test "a conflict stands through a change" {
   var survey = readme_draws()
-  survey.record(0, chess(24.0))
-  survey.record(2, chess(25.0))
+  survey.record(chess_club_draw, chess(24.0))
+  survey.record(town_chess_draw, chess(25.0))
   survey.set_budget(40)
   expect survey.reports("chess").map(report => report.values[0]) == [24.0, 25.0]
   expect survey.conflicts() is [:reports_differ("chess")]
@@ -112,11 +115,11 @@ test "the largest budget can be planned with" {
 
 test "a survey is restored after its refunds are cut from the budget, and taken back" {
   var survey = readme_draws()
-  survey.record(1, :declined("chess"))
-  for id in [0, 2, 3] { survey.record(id, :same_as("chess")) }
+  survey.record(choir_draw, :declined("chess"))
+  for id in [chess_club_draw, town_chess_draw, poets_draw] { survey.record(id, :same_as("chess")) }
   survey.set_budget(5)
   expect Survey.restore(survey.save()).save() == survey.save()
 
-  survey.reopen(0)
+  survey.reopen(chess_club_draw)
   expect Survey.restore(survey.save()).remaining() == 5 - 26
 }

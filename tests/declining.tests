@@ -1,8 +1,8 @@
 // Members that won't answer, but whose identity is known.
 import multiframe { Conflict, Estimate, Outcome, Report, Standing, Survey }
 import ./helpers {
-  answer, chess_club, draw_in_order, every_weighting, expect_estimate, numbered, readme_example,
-  town_chess,
+  answer, chess_club_draw, draw_in_order, every_weighting, expect_estimate, numbered,
+  only_chess_waiting, town_chess_draw,
 }
 import ./towns { close_every, town_by_chance }
 import ./trials { Figure, repeat_survey }
@@ -10,9 +10,9 @@ import ./trials { Figure, repeat_survey }
 const both: List<Text> = ["council", "library"]
 
 fn declined_and_recognized() -> Survey {
-  var survey = readme_example()
-  survey.record(chess_club, :declined("chess"))
-  survey.record(town_chess, :same_as("chess"))
+  var survey = only_chess_waiting()
+  survey.record(chess_club_draw, :declined("chess"))
+  survey.record(town_chess_draw, :same_as("chess"))
   survey
 }
 
@@ -41,9 +41,9 @@ test "a member that declined is paid for once when it's recognized" {
 }
 
 test "a member that declines twice is charged for the draw that was recorded first" {
-  var survey = readme_example()
-  survey.record(town_chess, :declined("chess"))
-  survey.record(chess_club, :declined("chess"))
+  var survey = only_chess_waiting()
+  survey.record(town_chess_draw, :declined("chess"))
+  survey.record(chess_club_draw, :declined("chess"))
   expect survey.spent() == 21
   expect_totals_without_chess(survey)
 }
@@ -57,26 +57,29 @@ test "a member that has only declined can't be settled" {
 
 test "reopening a member that declined takes back its refund, and forgets it" {
   var survey = declined_and_recognized()
-  survey.reopen(each(town_chess, chess_club))
+  survey.reopen(each(town_chess_draw, chess_club_draw))
   expect survey.waiting().map(draw => draw.entry) == ["Chess Club", "Town Chess"]
   expect survey.spent() == 26
-  expect survey.record(chess_club, :declined(each("", " "))) fails :blank_member
-  expect survey.record(chess_club, :same_as("chess")) fails :unknown_member("chess")
+  expect survey.record(chess_club_draw, :declined(each("", " "))) fails :blank_member
+  expect survey.record(chess_club_draw, :same_as("chess")) fails :unknown_member("chess")
 }
 
 test "a report counts for all of a member's draws, whether it came before it declined or after" {
-  outcomes = [(chess_club, Outcome.declined("chess")), (town_chess, answer("chess", both, [24.0]))]
+  outcomes = [
+    (chess_club_draw, Outcome.declined("chess")),
+    (town_chess_draw, answer("chess", both, [24.0])),
+  ]
   (first, spent) = each((0, 18), (1, 21))
-  var survey = readme_example()
+  var survey = only_chess_waiting()
   for (id, outcome) in [outcomes[first], outcomes[1 - first]] { survey.record(id, outcome) }
   expect survey.spent() == spent
   expect_totals_with_chess(survey)
 }
 
 test "a member can't deny an entry at which it declined" {
-  var survey = readme_example()
-  survey.record(chess_club, :declined("chess"))
-  survey.record(town_chess, answer("chess", ["library"], [24.0]))
+  var survey = only_chess_waiting()
+  survey.record(chess_club_draw, :declined("chess"))
+  survey.record(town_chess_draw, answer("chess", ["library"], [24.0]))
   expect survey.conflicts() == [:entry_denied("chess", "council")]
   expect survey.estimate(:even) fails :unsettled(_)
   survey.settle(Report { member: "chess", lists: both, values: [24.0] })

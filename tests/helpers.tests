@@ -21,9 +21,11 @@ pub fn answer(member: Str, lists: [Text], values: [F64] = []) -> Outcome {
   :answered(Report { member, lists, values })
 }
 
-// The ids of the two draws that lead to the chess club in `readme_example`.
-pub const chess_club = 0
-pub const town_chess = 2
+// The ids of the draws in `readme_draws`. The first and the third both lead to the chess club.
+pub const chess_club_draw = 0
+pub const choir_draw = 1
+pub const town_chess_draw = 2
+pub const poets_draw = 3
 
 pub fn readme_lists() -> List<SourceList> {
   [
@@ -43,16 +45,16 @@ pub fn chess(people: F64 = 24.0) -> Outcome { answer("chess", ["council", "libra
 pub fn choir() -> Outcome { answer("choir", ["council"], [40.0]) }
 pub fn poets() -> Outcome { answer("poets", ["library"], [9.0]) }
 
-// README.md's example, in which Choir and Poets have answered, and the chess club's draws wait.
-pub fn readme_example() -> Survey {
+// README.md's example halfway through its fieldwork, when only Choir and Poets have answered.
+pub fn only_chess_waiting() -> Survey {
   var survey = readme_draws()
-  survey.record(1, choir())
-  survey.record(3, poets())
+  survey.record(choir_draw, choir())
+  survey.record(poets_draw, poets())
   survey
 }
 
 // Whether an even split gives the totals of README.md's example.
-pub fn has_usual_totals(survey: Survey) -> Bool {
+pub fn has_readme_totals(survey: Survey) -> Bool {
   total = survey.estimate(:even).total
   total.members.value == 5.25 and total.measures["people"].value == 135.5
 }

@@ -1,13 +1,16 @@
 // What the package doesn't do for its caller. README.md warns of these.
 import multiframe { Report, Survey }
-import ./helpers { answer, chess, choir, draw_in_order, numbered, poets, readme_draws }
+import ./helpers {
+  answer, chess, chess_club_draw, choir, choir_draw, draw_in_order, numbered, poets, poets_draw,
+  readme_draws, town_chess_draw,
+}
 
 // README.md's example, with only Town Chess still waiting.
 fn three_answered() -> Survey {
   var survey = readme_draws()
-  survey.record(0, chess())
-  survey.record(1, choir())
-  survey.record(3, poets())
+  survey.record(chess_club_draw, chess())
+  survey.record(choir_draw, choir())
+  survey.record(poets_draw, poets())
   survey
 }
 
@@ -19,9 +22,9 @@ fn why_no_totals(survey: Survey) -> Text {
 
 test "an identity that's spelled another way is another member" {
   var survey = three_answered()
-  expect survey.record(2, :same_as("Chess")) fails :unknown_member("Chess")
+  expect survey.record(town_chess_draw, :same_as("Chess")) fails :unknown_member("Chess")
 
-  survey.record(2, answer("Chess", ["council", "library"], [24.0]))
+  survey.record(town_chess_draw, answer("Chess", ["council", "library"], [24.0]))
   total = survey.estimate(:even).total
   expect survey.conflicts().is_empty() and survey.spent() == 26
   expect total.seen == 4 and total.members.value == 5.25
@@ -36,7 +39,7 @@ test "an interviewer's repeat of a report that I've since settled isn't flagged"
   start = three_answered()
   var mine = copy start, theirs = copy start
   mine.settle(Report { member: "chess", lists: ["council", "library"], values: [240.0] })
-  theirs.record(2, chess(24.0))
+  theirs.record(town_chess_draw, chess(24.0))
 
   mine.take_in(start, theirs)
   expect mine.conflicts().is_empty() and mine.spent() == 18

@@ -1,5 +1,5 @@
 import multiframe { DrawState, ListState, Standing }
-import ./helpers { chess, readme_draws }
+import ./helpers { chess, chess_club_draw, choir_draw, poets_draw, readme_draws, town_chess_draw }
 
 test "a survey's budget, measures and lists can be read" {
   survey = readme_draws()
@@ -10,9 +10,9 @@ test "a survey's budget, measures and lists can be read" {
 
 test "a member's draws stand as declined until it reports, and then as answered" {
   var survey = readme_draws()
-  survey.record(2, :declined("chess"))
-  survey.record(1, :no_answer)
-  survey.record(3, :ineligible)
+  survey.record(town_chess_draw, :declined("chess"))
+  survey.record(choir_draw, :no_answer)
+  survey.record(poets_draw, :ineligible)
   expect survey.draws().map(draw => draw.standing)
     == [Standing.waiting, :no_answer, :declined, :ineligible]
   expect survey.draws().map(draw => draw.charge) == [5, 5, 8, 8]
@@ -21,12 +21,12 @@ test "a member's draws stand as declined until it reports, and then as answered"
     ListState { waiting: 0, no_answer: 0, ineligible: 1, declined: 1, answered: 0, charge: 16, .. },
   ]
 
-  survey.record(0, chess())
+  survey.record(chess_club_draw, chess())
   expected: List<DrawState> = [
-    drawn(0, "council", "Chess Club", "chess", 0, :answered),
-    drawn(1, "council", "Choir", none, 5, :no_answer),
-    drawn(2, "library", "Town Chess", "chess", 8, :answered),
-    drawn(3, "library", "Poets", none, 8, :ineligible),
+    drawn(chess_club_draw, "council", "Chess Club", "chess", 0, :answered),
+    drawn(choir_draw, "council", "Choir", none, 5, :no_answer),
+    drawn(town_chess_draw, "library", "Town Chess", "chess", 8, :answered),
+    drawn(poets_draw, "library", "Poets", none, 8, :ineligible),
   ]
 
   expect survey.draws() == expected

@@ -1,7 +1,7 @@
 import multiframe { Problem, Report, SourceList, Survey }
 import ./helpers {
-  answer, chess, choir, draw_in_order, has_usual_totals, numbered, poets, readme_draws,
-  readme_lists,
+  answer, chess, chess_club_draw, choir, choir_draw, draw_in_order, has_readme_totals, numbered,
+  poets, poets_draw, readme_draws, readme_lists, town_chess_draw,
 }
 
 // This has every part of the form, as its first release wrote it. Never change it.
@@ -47,17 +47,17 @@ fn saved_and_restored(survey: Survey) -> Survey {
 
 test "fieldwork goes on after a restore, and a debt survives one" {
   var survey = readme_draws()
-  survey.record(0, chess())
-  survey.record(2, :same_as("chess"))
+  survey.record(chess_club_draw, chess())
+  survey.record(town_chess_draw, :same_as("chess"))
   survey = saved_and_restored(survey)
-  expect survey.spent() == 18 and survey.waiting().map(draw => draw.id) == [1, 3]
+  expect survey.spent() == 18 and survey.waiting().map(draw => draw.id) == [choir_draw, poets_draw]
 
-  survey.record(1, choir())
-  survey.record(3, poets())
-  expect has_usual_totals(survey)
+  survey.record(choir_draw, choir())
+  survey.record(poets_draw, poets())
+  expect has_readme_totals(survey)
 
   _ = draw_in_order(edit survey, [1, 0])
-  survey.reopen(2)
+  survey.reopen(town_chess_draw)
   survey = saved_and_restored(survey)
   expect survey.remaining() == -5
   expect survey.plan(each(0, 5, 26)) fails :over_budget(_, -5)
@@ -72,8 +72,8 @@ test "a restored survey draws what the original would" {
 
 test "a conflict survives a restore, with its reports in order" {
   var survey = readme_draws()
-  survey.record(0, chess(24.0))
-  survey.record(2, chess(25.0))
+  survey.record(chess_club_draw, chess(24.0))
+  survey.record(town_chess_draw, chess(25.0))
   survey = saved_and_restored(survey)
   expect survey.reports("chess").map(report => report.values[0]) == [24.0, 25.0]
   expect survey.conflicts() is [:reports_differ("chess")]

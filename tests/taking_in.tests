@@ -1,7 +1,7 @@
 import multiframe { Outcome, Problem, Report, SourceList, Standing, Survey }
 import ./helpers {
-  answer, chess, choir, draw_in_order, has_usual_totals, numbered, poets, readme_draws,
-  readme_lists,
+  answer, chess, chess_club_draw, choir, choir_draw, draw_in_order, has_readme_totals, numbered,
+  poets, poets_draw, readme_draws, readme_lists, town_chess_draw,
 }
 
 // A copy of the survey, with these outcomes recorded in this order.
@@ -31,14 +31,14 @@ fn take_in_problem(take mine: Survey, start: Survey, returned: Survey) -> Proble
 test "two interviewers who meet one member pay for the contact that's taken in first" {
   start = readme_draws()
   returns = [
-    worked(start, [(0, chess()), (1, choir())]),
-    worked(start, [(2, chess()), (3, poets())]),
+    worked(start, [(chess_club_draw, chess()), (choir_draw, choir())]),
+    worked(start, [(town_chess_draw, chess()), (poets_draw, poets())]),
   ]
   (first, second, spent) = each((0, 1, 18), (1, 0, 21))
   var mine = readme_draws()
   mine.take_in(start, returns[first])
   mine.take_in(start, returns[second])
-  expect mine.spent() == spent and has_usual_totals(mine)
+  expect mine.spent() == spent and has_readme_totals(mine)
 
   before = mine.save()
   mine.take_in(start, returns[each(0, 1)])
@@ -47,22 +47,27 @@ test "two interviewers who meet one member pay for the contact that's taken in f
 
 test "a new member is charged for the draw that's charged in the return" {
   var mine = readme_draws()
-  returned = worked(mine, [(2, chess()), (0, :same_as("chess")), (1, choir()), (3, poets())])
+  returned = worked(mine, [
+    (town_chess_draw, chess()),
+    (chess_club_draw, :same_as("chess")),
+    (choir_draw, choir()),
+    (poets_draw, poets()),
+  ])
   mine.take_in(readme_draws(), returned)
   expect mine.spent() == 21 and mine.save() == returned.save()
 }
 
 test "a contradiction is a conflict, and a later return doesn't undo its settlement" {
-  var mine = worked(readme_draws(), [(0, chess()), (1, choir())])
-  first = worked(readme_draws(), [(2, chess(30.0))])
+  var mine = worked(readme_draws(), [(chess_club_draw, chess()), (choir_draw, choir())])
+  first = worked(readme_draws(), [(town_chess_draw, chess(30.0))])
   mine.take_in(readme_draws(), first)
   expect mine.spent() == 18 and mine.conflicts() is [:reports_differ("chess")]
   expect mine.reports("chess") == [chess_report(24.0), chess_report(30.0)]
   expect mine.estimate(:even) fails :unsettled(_)
 
   mine.settle(chess_report(24.0))
-  mine.take_in(first, worked(first, [(3, poets())]))
-  expect mine.conflicts().is_empty() and has_usual_totals(mine)
+  mine.take_in(first, worked(first, [(poets_draw, poets())]))
+  expect mine.conflicts().is_empty() and has_readme_totals(mine)
 }
 
 test "conflicts that are taken in come after mine, in the order that they were recorded" {
@@ -75,35 +80,47 @@ test "conflicts that are taken in come after mine, in the order that they were r
 }
 
 test "a report of -0.0 agrees with one of 0.0, as it does when it's recorded" {
-  var mine = worked(readme_draws(), [(0, chess(0.0))])
-  mine.take_in(readme_draws(), worked(readme_draws(), [(2, chess(-0.0))]))
+  var mine = worked(readme_draws(), [(chess_club_draw, chess(0.0))])
+  mine.take_in(readme_draws(), worked(readme_draws(), [(town_chess_draw, chess(-0.0))]))
   expect mine.reports("chess").size == 1
 }
 
 test "the higher outcome is kept, whoever has it" {
-  var mine = worked(readme_draws(), [(1, :no_answer), (3, poets())])
-  mine.take_in(readme_draws(), worked(readme_draws(), [(1, choir()), (3, :no_answer)]))
+  var mine = worked(readme_draws(), [(choir_draw, :no_answer), (poets_draw, poets())])
+  mine.take_in(
+    readme_draws(),
+    worked(readme_draws(), [(choir_draw, choir()), (poets_draw, :no_answer)]),
+  )
   expect standings(mine) == [Standing.waiting, :answered, :waiting, :answered]
 }
 
 test "different findings refuse the whole, until I reopen them" {
-  var mine = worked(readme_draws(), [(1, :ineligible), (3, answer("writers", ["library"], [9.0]))])
-  returned = worked(readme_draws(), [(0, chess()), (1, choir()), (3, poets())])
-  expect take_in_problem(mine, readme_draws(), returned) == :findings_differ([1, 3])
+  var mine = worked(readme_draws(), [
+    (choir_draw, :ineligible),
+    (poets_draw, answer("writers", ["library"], [9.0])),
+  ])
+  returned = worked(readme_draws(), [
+    (chess_club_draw, chess()),
+    (choir_draw, choir()),
+    (poets_draw, poets()),
+  ])
+  expect take_in_problem(mine, readme_draws(), returned)
+    == :findings_differ([choir_draw, poets_draw])
 
-  mine.reopen(1)
-  mine.reopen(3)
+  mine.reopen(choir_draw)
+  mine.reopen(poets_draw)
   mine.take_in(readme_draws(), returned)
   expect standings(mine) == [Standing.answered, :answered, :waiting, :answered]
 }
 
 test "work on a member that I've reopened is left out, before findings are compared" {
-  start = worked(readme_draws(), [(0, chess())])
-  returned = worked(start, [(2, each(:same_as("chess"), chess(25.0))), (1, choir())])
+  start = worked(readme_draws(), [(chess_club_draw, chess())])
+  returned =
+    worked(start, [(town_chess_draw, each(:same_as("chess"), chess(25.0))), (choir_draw, choir())])
   var mine = copy start
-  mine.reopen(0)
+  mine.reopen(chess_club_draw)
   standing = each(Standing.waiting, :ineligible)
-  if standing == :ineligible { mine.record(2, :ineligible) }
+  if standing == :ineligible { mine.record(town_chess_draw, :ineligible) }
 
   mine.take_in(start, returned)
   expect standings(mine) == [Standing.waiting, :answered, standing, :waiting]
@@ -111,33 +128,34 @@ test "work on a member that I've reopened is left out, before findings are compa
 }
 
 test "an interviewer can't correct their start, or draw more" {
-  start = worked(readme_draws(), [(0, chess())])
-  returned = worked(start, [(2, :same_as("chess")), (1, choir())])
+  start = worked(readme_draws(), [(chess_club_draw, chess())])
+  returned = worked(start, [(town_chess_draw, :same_as("chess")), (choir_draw, choir())])
   var mine = copy start, settled = copy returned, redrawn = copy returned, reopened = copy returned
-  mine.reopen(0)
+  mine.reopen(chess_club_draw)
   settled.settle(chess_report(25.0))
   _ = draw_in_order(edit redrawn, [1, 0])
-  reopened.reopen(0)
+  reopened.reopen(chess_club_draw)
 
   expect take_in_problem(mine, start, settled) == :report_changed("chess")
   expect take_in_problem(mine, start, redrawn) == :return_has_other_draws
-  expect take_in_problem(mine, start, reopened) == :finding_changed(0)
-  expect take_in_problem(mine, start, worked(reopened, [(0, :ineligible)])) == :finding_changed(0)
-  expect take_in_problem(mine, start, worked(reopened, [(0, :declined("chess"))]))
+  expect take_in_problem(mine, start, reopened) == :finding_changed(chess_club_draw)
+  expect take_in_problem(mine, start, worked(reopened, [(chess_club_draw, :ineligible)]))
+    == :finding_changed(chess_club_draw)
+  expect take_in_problem(mine, start, worked(reopened, [(chess_club_draw, :declined("chess"))]))
     == :report_changed("chess")
 }
 
 test "I keep my budget, whatever the start's and the return's are" {
   (at_start, on_return) = each((26, 26), (26, 100), (27, 27))
   start = readme_draws(at_start)
-  var returned = worked(start, [(2, chess()), (3, poets())])
+  var returned = worked(start, [(town_chess_draw, chess()), (poets_draw, poets())])
   returned.set_budget(on_return)
-  var mine = worked(readme_draws(), [(0, chess()), (1, choir())])
+  var mine = worked(readme_draws(), [(chess_club_draw, chess()), (choir_draw, choir())])
   mine.set_budget(39)
 
   mine.take_in(start, returned)
   expect mine.budget() == 39 and mine.spent() == 18 and mine.remaining() == 21
-  expect has_usual_totals(mine)
+  expect has_readme_totals(mine)
 }
 
 type Difference = measure | extra_list | order | list_name | cost | first_cost | undrawn_entry
@@ -176,9 +194,13 @@ test "the start's draws have to be my first ones, and the return's" {
 test "I can go on drawing while an interviewer works" {
   start = readme_draws(31)
   var mine = copy start
-  expect mine.draw([1, 0], [0.9])[0].entry == "Bridge"
-  mine.record(4, :declined("chess"))
-  mine.take_in(start, worked(start, [(0, chess()), (2, :same_as("chess"))]))
+  bridge = mine.draw([1, 0], [0.9])[0]
+  expect bridge.entry == "Bridge"
+  mine.record(bridge.id, :declined("chess"))
+  mine.take_in(start, worked(start, [
+    (chess_club_draw, chess()),
+    (town_chess_draw, :same_as("chess")),
+  ]))
   expect mine.draws().map(draw => draw.charge) == [0, 5, 0, 8, 5]
-  expect standings(mine)[4] == :answered
+  expect standings(mine)[bridge.id] == :answered
 }
