@@ -1,8 +1,9 @@
 // Runs a survey that's far larger than a town's: half a million members, and eight lists, which
 // have 247 overlaps.
 
-import multiframe { Report, SourceList, Survey }
 import random
+import ./common/goals { check }
+import ./common/population { Population }
 
 const members = 500_000
 const list_count = 8
@@ -13,35 +14,27 @@ fn lists_of(member: Int) -> List<Int> {
   List.filled_by(list_count, list => Int(list)).filter(list => ((bits >> list) & 1) == 1)
 }
 
-fn run_round(edit survey: Survey, plan: [Int], edit rng: random.Rng) {
-  for draw in survey.draw(plan, List.filled_by(plan.sum(), _ => rng.float())) {
-    member = draw.entry.to_int() else panic("an entry is a member's number")
-    lists = lists_of(member).map(list => "list {list}")
-    survey.record(draw.id, :answered(Report {
-      member: draw.entry,
-      lists,
-      values: [F64(member % 100)],
-    }))
-  }
-}
-
-fn main() -> u8 {
-  var lists =
-    List.filled_by(list_count, at => SourceList { name: "list {at}", entries: [], cost: at + 1 })
-  for member in 0..members {
-    for list in lists_of(member) { lists[list].entries.push("{member}") }
+fn main() {
+  population = Population {
+    listed: List.filled_by(members, member => lists_of(member)),
+    costs: List.filled_by(list_count, list => list + 1),
   }
 
-  var survey = Survey.new(lists, 1_000_000, ["people"]), rng = random.new(1)
-  run_round(edit survey, survey.plan(100_000), edit rng)
-  run_round(edit survey, survey.plan_from_findings(survey.remaining(), "people"), edit rng)
+  var survey = population.new_survey(1_000_000), rng = random.new(1)
+  population.run_round(edit survey, survey.plan(100_000), edit rng)
+  main_plan = survey.plan_from_findings(survey.remaining(), "measure 0")
+  population.run_round(edit survey, main_plan, edit rng)
 
-  findings = survey.estimate(:best_for("people"))
-  people = findings.total.measures["people"]
-  error = people.standard_error else panic("every list has many answers")
+  findings = survey.estimate(:best_for("measure 0"))
+  total = findings.total.measures["measure 0"]
+  error = total.standard_error else panic("every list has many answers")
   truth = F64(members) * 49.5
-  Console.print("{people.value.to_fixed(0)} ± {error.to_fixed(0)} people, and the truth is {truth}")
+  Console.print(
+    "The total is {total.value.to_fixed(0)} ± {error.to_fixed(0)}, and the truth is {truth}"
+  )
 
-  is_close = (people.value - truth).abs() < 3.0 * error and error < truth / 500.0
-  if is_close and findings.overlaps.size == 247 and survey.remaining() >= 0 { 0 } else { 1 }
+  check((total.value - truth).abs() < 3.0 * error, "a total within three standard errors")
+  check(error < truth / 500.0, "a standard error under 0.2%")
+  check(findings.overlaps.size == 247, "247 overlaps")
+  check(survey.remaining() >= 0, "no debt")
 }
