@@ -23,7 +23,7 @@ They hold for a survey that was restored, or has taken in work, as for any other
 - Reopening brings a refunded charge back, even if the refund has been spent since.
 - While there's a debt, every plan and round is refused, even a free one.
 - A plan gives every list one draw before any gets a second, and a second, if the money left can buy it, before any gets more. It's refused if the amount can't cover the first ones. It draws a free list whole.
-- A plan takes a list's sample so far to be its answered, ineligible and waiting draws, or just the waiting ones while it counts as having no answer. So it needn't top up a list that has one answered draw beside declined and ineligible ones, though that leaves no standard errors.
+- A plan takes a list's sample so far to be its answered, ineligible and waiting draws, or just the waiting ones while it counts as having no answer.
 - `plan_from_findings` credits each list with one more answer that varies like the average list, so a list with few answers can get more than one that has varied more. Lists with nothing left to draw aren't in that average.
 - `plan_from_findings` allows that any list may hide members as large as another's, so it can leave a short list of giants partly undrawn.
 
@@ -34,8 +34,6 @@ They hold for a survey that was restored, or has taken in work, as for any other
 - Conflicts aren't saved, but worked out afresh. So a save that gave totals under an earlier release still restores, but may show a claim on a declined member's entry.
 
 **Totals**
-- Totals need one answer from each list that has entries. Standard errors need two, unless the list has only one entry. Ineligible draws count toward those only in a list where no draw stands as declined.
-- A pilot's answers count in the total that they planned.
 - Tuning lowers the variance of one figure, which the caller picks. The same shares then serve every figure.
 - Tuning ends when going on would gain too little for the time that it takes. So with dozens of lists the shares can fall short of the best, most of all where one list has everyone.
 - An overlap that no contacted member is in isn't listed.

@@ -104,7 +104,7 @@ test "one list's closed entries don't take away the gain from a list that has ne
   expect try_tuning([:count], clubs, [30, 60], 1000).tuned_ratio(:count) < 0.6
 }
 
-test "where entries have closed, tuning the count does as README.md says" {
+test "where entries have closed, tuning the count does as SIMULATIONS.md says" {
   set_time_limit(120s)
 
   (clubs, plan, ratio, bias) = each<(List<Club>, List<Int>, F64, F64)>(

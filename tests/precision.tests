@@ -80,7 +80,8 @@ test "tuning the count loses little where many lists nearly coincide" {
 
 type ListCount = Int where 3 <= it <= 8
 
-// README.md has the losses that this leaves out, with two lists or with lists of unlike coverage.
+// SIMULATIONS.md has the losses that this leaves out: with two lists, with lists of unlike
+// coverage, and where lists and sizes aren't independent.
 test "however many like lists there are and however they're sampled, tuning loses little" (
   lists: ListCount,
   coverage: Coverage,
@@ -119,7 +120,7 @@ test "a thin sample isn't given members that its list has no room for" {
   expect try_tuning([:count], town_by_chance(chances, seed), plan, 1000).tuned_ratio(:count) < most
 }
 
-test "tuning the count loses as much as README.md says" {
+test "tuning the count loses as much as SIMULATIONS.md says" {
   set_time_limit(120s)
 
   (chances, plan, ratio) = each<(List<F64>, List<Int>, F64)>(

@@ -1,5 +1,5 @@
-// Holds the figures for the towns where totals are known to go wrong. A gain fails too, since the
-// warnings in README.md would then be out of date.
+// Holds the figures for the towns where totals are known to go wrong. A gain fails too, since
+// README.md and SIMULATIONS.md would then be out of date.
 import random
 import ./towns { Club, club_at, new_survey, town_by_chance, truthful_outcome }
 import ./trials { Figure, mean, try_tuning }

@@ -1,4 +1,4 @@
-// Holds the figures that README.md gives for how far standard errors can be trusted.
+// Holds the figures that SIMULATIONS.md gives for how far standard errors can be trusted.
 import multiframe { Estimate, Weighting }
 import random
 import ./helpers { cautious_count }
@@ -97,15 +97,15 @@ const cases: List<Case> = [
   },
 ]
 
-// The margins are about twice the noise in this many surveys. A gain fails too, since README.md
-// would then be out of date.
+// The margins are about twice the noise in this many surveys. A gain fails too, since
+// SIMULATIONS.md would then be out of date.
 fn expect_figures(found: Errors, expected: Figures, town: Int) {
   expect (found.usual.held - F64(expected.usual[town])).abs() <= 2.0
   expect (found.cautious.held - F64(expected.cautious)).abs() <= 1.0
   expect (found.cautious.size / found.usual.size / expected.wider[town] - 1.0).abs() <= 0.05
 }
 
-test "standard errors are as honest as README.md says" {
+test "standard errors are as honest as SIMULATIONS.md says" {
   set_time_limit(120s)
 
   case = cases[each(0..cases.size)]
@@ -118,7 +118,7 @@ test "standard errors are as honest as README.md says" {
   expect even.cautious.held >= 93.0 and tuned.cautious.held >= 93.0
 }
 
-test "a skewed measure's intervals hold the truth as seldom as README.md says" {
+test "a skewed measure's intervals hold the truth as seldom as SIMULATIONS.md says" {
   set_time_limit(120s)
 
   var rng = random.new(4)
