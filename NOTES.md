@@ -8,7 +8,7 @@ They hold for a survey that was restored, or has taken in work, as for any other
 3. Contradictory reports are flagged, and I get no totals until they're settled.
 4. No draw takes me over my budget. Only reopening can.
 5. Every entry of a list has the same chance of being drawn, and none is drawn twice.
-6. Over many surveys, the total that I tune the shares for is steadier than with an even split where that split is poor, and only a little less steady where it's good, however many lists and answers there are, and also where entries have closed. README.md gives the towns where it loses more. No single survey is sure to come out closer.
+6. Over many surveys, the total that I tune the shares for is steadier than with an even split where that split is poor, and only a little less steady where it's good, however many lists and answers there are, and also where entries have closed. README.md's limits give the towns where it loses more. No single survey is sure to come out closer.
 7. A cautious standard error is never below the usual one.
 8. A restored survey can't be told from the one that was saved, and every later release reads every earlier save.
 9. Taking in work never raises what I've spent, and never loses a finding or a report of mine.
@@ -18,9 +18,6 @@ They hold for a survey that was restored, or has taken in work, as for any other
 
 ## Other rules
 **Money and plans**
-- Money is in whole units.
-- A draw that gets no answer and no identity, or finds an ineligible entry, is still paid for.
-- Reopening brings a refunded charge back, even if the refund has been spent since.
 - While there's a debt, every plan and round is refused, even a free one.
 - A plan gives every list one draw before any gets a second, and a second, if the money left can buy it, before any gets more. It's refused if the amount can't cover the first ones. It draws a free list whole.
 - A plan takes a list's sample so far to be its answered, ineligible and waiting draws, or just the waiting ones while it counts as having no answer.
@@ -28,13 +25,11 @@ They hold for a survey that was restored, or has taken in work, as for any other
 - `plan_from_findings` allows that any list may hide members as large as another's, so it can leave a short list of giants partly undrawn.
 
 **Members and reports**
-- Entries are never compared across lists. The caller gives each member an identity, such as a registration number, and two draws are one member when their identities are equal byte for byte.
 - Lists, measures and the entries of one list must have distinct names, and a member's identity can't be blank.
 - Two reports agree only if their values are exactly equal. Recording a report that differs from an earlier settlement is a new conflict.
 - Conflicts aren't saved, but worked out afresh. So a save that gave totals under an earlier release still restores, but may show a claim on a declined member's entry.
 
 **Totals**
-- Tuning lowers the variance of one figure, which the caller picks. The same shares then serve every figure.
 - Tuning ends when going on would gain too little for the time that it takes. So with dozens of lists the shares can fall short of the best, most of all where one list has everyone.
 - An overlap that no contacted member is in isn't listed.
 - Totals are refused if adding up a measure, or its standard error, overflows an F64.
